@@ -1,0 +1,86 @@
+// Fills the drawers so that any answer reveals about as much as any other.
+//
+// This is Berlekamp's method for Ulam's game of questions and lies. An item's *stories* are the
+// runs of answers that a guest who chose it could still give. The game is over when the stories of
+// just one item are left, so each round shares them out among the drawers as evenly as it can.
+import random { Rng }
+import ./drawers { Deal, Drawer }
+
+// How many more lies a guest who chose an item could tell. It's negative once that's ruled out.
+pub type SpareLies = Int where it <= 2
+
+const drawer_count = 4
+
+// A drawer that's being filled. `weight` is the sum of its items' stakes.
+data Pile { room: Int, size: Int = 0, weight: Int = 0 }
+
+// Counts the ways to answer so many rounds with exactly so many lies.
+fn stories_with(lies: SpareLies, rounds: Size) -> Size {
+  wrong_drawers = drawer_count - 1
+  match lies {
+    0 => 1
+    1 => rounds * wrong_drawers
+    2 => rounds * (rounds - 1) / 2 * wrong_drawers * wrong_drawers
+    else => 0
+  }
+}
+
+// Counts the ways to answer so many rounds with at most so many lies.
+fn stories_within(spare: SpareLies, rounds: Size) -> Int {
+  var stories = 0
+  for lies in 0..=spare { stories += stories_with(lies, rounds) }
+  stories
+}
+
+// Returns how many rounds after this one it takes, at best, to give each story its own answers.
+fn rounds_after_this(spare_lies: [SpareLies]) -> Size {
+  var later: Size = 0
+  while spare_lies.sum(spare => stories_within(spare, later + 1)) > drawer_count.pow(later + 1) {
+    later += 1
+  }
+
+  later
+}
+
+// Returns the items with the most lies to spare first, and equals in a random order.
+fn likeliest_first(spare_lies: [SpareLies], edit rng: Rng) -> List<Size> {
+  var items = List.filled_by(spare_lies.size, item => Size(item))
+  rng.shuffle(edit items)
+  items.sort_by(item => -spare_lies[item])
+  items
+}
+
+// Puts each stake in turn on the lightest pile that has room, and returns where each one went. The
+// piles end up the same size, give or take one.
+fn share_out(stakes: [Size]) -> List<Size> {
+  var piles = List.filled_by(drawer_count, at => Pile { room: (stakes.size + 3 - at) / 4 })
+  var places = List<Size>()
+  for stake in stakes {
+    place = piles.find_min_by(pile => (pile.size == pile.room, pile.weight, pile.size))
+      else panic("there are always piles")
+    piles[place].size += 1
+    piles[place].weight += stake
+    places.push(place)
+  }
+
+  places
+}
+
+pub fn deal(spare_lies: [SpareLies], edit rng: Rng) -> Deal {
+  claim result.drawer_of.size == spare_lies.size
+
+  // An item's stake is the stories that it loses if another drawer is opened, which are those that
+  // need every lie that it has to spare.
+  later = rounds_after_this(spare_lies)
+  items = likeliest_first(spare_lies, edit rng)
+  places = share_out(items.map(item => stories_with(spare_lies[item], later)))
+
+  // Without this turn, an honest guest would keep finding her choice in the first drawer.
+  turn = rng.below(drawer_count)
+  var drawer_of = List.filled(spare_lies.size, Drawer.first)
+  for at, item in items {
+    drawer_of[item] = Drawer.all[(places[at] + turn) % drawer_count]
+  }
+
+  Deal { drawer_of }
+}
