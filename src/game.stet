@@ -1,0 +1,92 @@
+// The mind reading. All that it ever learns about the guest is which drawers she opens.
+import random { Rng }
+import ./dealer { SpareLies }
+import ./drawers { Deal, Drawer }
+
+pub type Allowance = Int where 1 <= it <= 2
+
+pub data Round { deal: Frozen<Deal>, opened: Drawer }
+
+// Returns whether this answer was a lie, if the guest chose `item`.
+pub fn Round.is_lie(self, item: Size) -> Bool {
+  require item < @deal.drawer_of.size
+  claim result == not @deal.contents(@opened).has(item)
+
+  @deal.drawer_of[item] != @opened
+}
+
+pub type Stage =
+  | asking(Frozen<Deal>)
+  | named(Size)
+  | stumped  // Every item would require too many lies.
+
+// How many lies the guest has told, if she chose `item`.
+pub spec fn lies_told(rounds: [Round], item: Int) -> Int {
+  rounds.count(round => round.deal.drawer_of.get(item) != round.opened)
+}
+
+pub type Game {
+  pub readonly allowance: Allowance,
+  pub readonly rounds: List<Round>,
+  pub readonly spare_lies: List<SpareLies>,  // for each item
+  pub readonly stage: Stage,
+}
+  claim every round in @rounds { round.deal.drawer_of.size == @spare_lies.size }
+  claim every item, spare in @spare_lies { spare == @allowance - lies_told(@rounds, item) }
+  claim follows_from(@stage, @spare_lies)
+
+// The game goes on for as long as two items are possible, and no longer.
+pub spec fn follows_from(stage: Stage, spare_lies: [Int]) -> Bool {
+  match stage {
+    :asking(deal) => deal.drawer_of.size == spare_lies.size and any a in 0..spare_lies.size {
+      any b in 0..a { spare_lies[a] >= 0 and spare_lies[b] >= 0 }
+    }
+    :named(choice) => choice < spare_lies.size
+      and every item, spare in spare_lies { (spare >= 0) == (item == choice) }
+    :stumped => every spare in spare_lies { spare < 0 }
+  }
+}
+
+fn next_stage(spare_lies: [SpareLies], edit rng: Rng) -> Stage {
+  claim follows_from(result, spare_lies)
+
+  first = spare_lies.find_where(spare => spare >= 0) else return :stumped
+  if spare_lies.find_last_where(spare => spare >= 0) == first { return :named(first) }
+  :asking(Frozen.of(dealer.deal(spare_lies, edit rng)))
+}
+
+pub fn Game.new(item_count: Size, allowance: Allowance, edit rng: Rng) -> Game {
+  claim result.spare_lies.size == item_count and result.allowance == allowance
+  claim result.rounds.is_empty()
+
+  spare_lies = List.filled(item_count, SpareLies(allowance))
+  stage = next_stage(spare_lies, edit rng)
+  Game { allowance, rounds: [], spare_lies, stage }
+}
+
+// Takes the guest's answer. It's ignored if the game is over.
+pub fn Game.open(edit self, opened: Drawer, edit rng: Rng) {
+  claim @allowance == old @allowance and @spare_lies.size == (old @spare_lies).size
+  claim if old @stage is :asking(deal) {
+    @rounds == old @rounds + [Round { deal, opened }]
+  } else {
+    self == old self
+  }
+
+  :asking(deal) = @stage else return
+  round = Round { deal, opened }
+  for item in 0..@spare_lies.size {
+    if round.is_lie(item) { @spare_lies[item] -= 1 }
+  }
+
+  @rounds.push(round)
+  @stage = next_stage(@spare_lies, edit rng)
+}
+
+// A guest who keeps to her allowance is never told of another item, or that nothing fits.
+pub proof fn fair_guest_is_read_correctly(game: Game, choice: Size) {
+  require choice < game.spare_lies.size
+  require lies_told(game.rounds, choice) <= game.allowance
+
+  claim game.stage is :asking(_) or game.stage == :named(choice)
+}
