@@ -44,6 +44,14 @@ fn rounds_after_this(spare_lies: [SpareLies]) -> Size {
 
 // Returns the items with the most lies to spare first, and equals in a random order.
 fn likeliest_first(spare_lies: [SpareLies], edit rng: Rng) -> List<Size> {
+  claim is_permutation(result, range_list(0, spare_lies.size))
+  claim every item in result { item < spare_lies.size }
+  claim every a in 0..result.size {
+    every b in 0..a {
+      result[b] != result[a] and spare_lies[result[b]] >= spare_lies[result[a]]
+    }
+  }
+
   var items = List.filled_by(spare_lies.size, item => Size(item))
   rng.shuffle(edit items)
   items.sort_by(item => -spare_lies[item])
@@ -53,9 +61,25 @@ fn likeliest_first(spare_lies: [SpareLies], edit rng: Rng) -> List<Size> {
 // Puts each stake in turn on the lightest pile that has room, and returns where each one went. The
 // piles end up the same size, give or take one.
 fn share_out(stakes: [Size]) -> List<Size> {
+  claim result.size == stakes.size and every place in result { place < drawer_count }
+  claim if stakes.size >= 2 { result[0] != result[1] }
+
   var piles = List.filled_by(drawer_count, at => Pile { room: (stakes.size + 3 - at) / 4 })
   var places = List<Size>()
-  for stake in stakes {
+  for at, stake in stakes {
+    invariant piles.size == drawer_count and places.size == at
+    invariant if at < 2 {
+      every other in at..drawer_count {
+        piles[other] == Pile { room: (stakes.size + 3 - other) / 4 }
+      }
+    }
+
+    invariant if at == 1 {
+      places[0] == 0 and piles[0].size == 1 and piles[0].weight >= 0
+    }
+
+    invariant if at >= 2 { places[0] != places[1] }
+
     place = piles.find_min_by(pile => (pile.size == pile.room, pile.weight, pile.size))
       else panic("there are always piles")
     piles[place].size += 1
@@ -66,8 +90,24 @@ fn share_out(stakes: [Size]) -> List<Size> {
   places
 }
 
+pub spec fn has_rivals(spare_lies: [Int]) -> Bool {
+  any a in 0..spare_lies.size {
+    any b in 0..a { spare_lies[a] >= 0 and spare_lies[b] >= 0 }
+  }
+}
+
+// Whichever drawer is opened, it counts as a lie against some item that's still possible.
+pub spec fn splits(filled: Deal, spare_lies: [Int]) -> Bool {
+  filled.drawer_of.size == spare_lies.size and any a in 0..spare_lies.size {
+    any b in 0..spare_lies.size {
+      spare_lies[a] >= 0 and spare_lies[b] >= 0 and filled.drawer_of[a] != filled.drawer_of[b]
+    }
+  }
+}
+
 pub fn deal(spare_lies: [SpareLies], edit rng: Rng) -> Deal {
   claim result.drawer_of.size == spare_lies.size
+  claim if has_rivals(spare_lies) { splits(result, spare_lies) }
 
   // An item's stake is the stories that it loses if another drawer is opened, which are those that
   // need every lie that it has to spare.

@@ -38,14 +38,15 @@ pub type Game {
 // The game goes on for as long as two items are possible, and no longer.
 pub spec fn follows_from(stage: Stage, spare_lies: [Int]) -> Bool {
   match stage {
-    :asking(deal) => deal.drawer_of.size == spare_lies.size and any a in 0..spare_lies.size {
-      any b in 0..a { spare_lies[a] >= 0 and spare_lies[b] >= 0 }
-    }
+    :asking(deal) => dealer.splits(deal, spare_lies)
     :named(choice) => choice < spare_lies.size
       and every item, spare in spare_lies { (spare >= 0) == (item == choice) }
     :stumped => every spare in spare_lies { spare < 0 }
   }
 }
+
+// How many more lies it would take to rule out each item, in all.
+pub spec fn chances(spare_lies: [Int]) -> Int { spare_lies.sum(spare => max(spare + 1, 0)) }
 
 fn next_stage(spare_lies: [SpareLies], edit rng: Rng) -> Stage {
   claim follows_from(result, spare_lies)
@@ -72,6 +73,9 @@ pub fn Game.open(edit self, opened: Drawer, edit rng: Rng) {
   } else {
     self == old self
   }
+
+  // Each answer uses up a chance, so no game goes on for ever.
+  claim if old @stage is :asking(_) { 0 <= chances(@spare_lies) < chances(old @spare_lies) }
 
   :asking(deal) = @stage else return
   round = Round { deal, opened }
