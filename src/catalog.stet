@@ -1,0 +1,89 @@
+// The items that a guest chooses among, in the order that they're shown.
+import text_search
+import unicode
+
+// `note` is a line for the item's card. A host's entries have none.
+pub data Entry { name: Text, note: Text = "" }
+
+pub type Catalog { pub readonly entries: List<Entry>, search_keys: List<Text> }
+  where entries.size >= 2 and search_keys.size == entries.size
+
+pub type ListError = too_short | control_character(line: Int)
+
+ListError is Shown {
+  fn text(self) -> LogLine {
+    match self {
+      :too_short => "the list needs at least two different entries, each on its own line"
+      :control_character(line) => "line {line} of the list has a control character"
+    }
+  }
+}
+
+// What a person sees of a name, with each run of blanks as one space.
+fn visible_form(name: Str) -> Text {
+  var visible = ""
+  for char in name.chars {
+    if not unicode.is_default_ignorable(char) { visible.push_char(char) }
+  }
+
+  with_single_spaces(visible)
+}
+
+fn with_single_spaces(text: Str) -> Text { unicode.words(text).list().join(" ") }
+
+// Sorts by letters, and by the value of any numbers, so that "Apollo 9" comes before "Apollo 11".
+fn sort_key(name: Str) -> Text {
+  var key = List<u8>()
+  for run in search_key(name).bytes.chunks_by(byte => byte.is_digit()) {
+    if run[0].is_digit() { key.extend(run.size.zero_pad(4)) }
+    key.extend(run)
+  }
+
+  key.utf8_lossy()
+}
+
+fn search_key(text: Str) -> Text { text_search.fold(visible_form(text)) }
+
+// Keeps only the first of any entries that read the same, since a guest couldn't tell which of them
+// was hers.
+pub fn Catalog.new(take listed: List<Entry>) -> Catalog {
+  var entries = List<Entry>(), seen = Set<Text>()
+  for entry in take listed {
+    key = unicode.name_key(visible_form(entry.name))
+    if not key.is_empty() and seen.add(key) { entries.push(entry) }
+  }
+
+  if entries.size < 2 { fail ListError.too_short }
+  entries.sort_by(entry => sort_key(entry.name))
+  search_keys = entries.map(entry => search_key(entry.name))
+  Catalog { entries, search_keys }
+}
+
+// Reads a host's list, which has an entry on each line.
+pub fn Catalog.from_list(text: Str) -> Catalog {
+  var entries = List<Entry>()
+  for index, line in text.trim_prefix("\u{feff}").lines() {
+    name = with_single_spaces(line)
+
+    // These would all be drawn as the same mark.
+    if name.chars.any(char => char is '\u{0}'..='\u{1f}' | '\u{7f}'..='\u{9f}') {
+      fail ListError.control_character(index + 1)
+    }
+
+    entries.push(Entry { name })
+  }
+
+  Catalog.new(entries)
+}
+
+// Returns those of `items` whose names contain `query`, ignoring case and accents.
+pub fn Catalog.search(self, items: [Size], query: Str) -> List<Size> {
+  claim every item in result { items.has(item) }
+  claim if query.is_empty() { result == items }
+
+  if query.is_empty() { return items }
+  wanted = search_key(query)
+  items.filter(item => @search_keys[item].contains(wanted))
+}
+
+pub fn Catalog.all_items(self) -> List<Size> { List.filled_by(@entries.size, item => Size(item)) }

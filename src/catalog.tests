@@ -1,0 +1,44 @@
+fn names(list: Str) -> List<Text> { Catalog.from_list(list).entries.map(entry => entry.name) }
+
+fn found(list: Str, query: Str) -> List<Text> {
+  catalog = Catalog.from_list(list)
+  catalog.search(catalog.all_items(), query).map(item => catalog.entries[item].name)
+}
+
+test "entries are sorted by their letters and by the value of their numbers" {
+  expect names("pear\nZest\nÉclair\nfig") == ["Éclair", "fig", "pear", "Zest"]
+  expect names("Apollo 11\n100\nApollo 9\n20\n3") == ["3", "20", "100", "Apollo 9", "Apollo 11"]
+}
+
+test "blank lines, spare blanks and a byte-order mark are dropped" {
+  expect names("\u{feff}fig\r\n\r\n \u{200b} \n  ice \t cream \r\n") == ["fig", "ice cream"]
+}
+
+test "entries that read the same are one entry" {
+  twin = each("café noir", "CAFÉ NOIR", "cafe\u{301} noir", "café\u{a0} noir", "ca\u{200b}fé noir")
+  expect names("Café noir\ntea\n{twin}") == ["Café noir", "tea"]
+}
+
+test "an accent makes a different entry" { expect names("rose\nrosé") == ["rose", "rosé"] }
+
+test "a list that offers no choice is refused" {
+  expect names(each("", "\n\n", "fig", "fig\nFig\n")) fails :too_short
+}
+
+test "a control character is refused" {
+  expect names("fig\n\npe\x1b[2Jar") fails :control_character(3)
+}
+
+test "a search ignores case and accents, and looks anywhere in a name" {
+  list = "Éclair\nice cream\nclam"
+  expect found(list, "") == ["clam", "Éclair", "ice cream"]
+  expect found(list, "CLA") == ["clam", "Éclair"]
+  expect found(list, "ecl") == ["Éclair"]
+  expect found(list, "e  c") == ["ice cream"]
+  expect found(list, "clams") == []
+}
+
+test "every entry is found by its own name" (extra: Text) {
+  catalog = Catalog.new([Entry { name: "a" }, Entry { name: "b" }, Entry { name: extra }])
+  for item, entry in catalog.entries { expect catalog.search([item], entry.name) == [item] }
+}
