@@ -5,8 +5,11 @@ import unicode
 // `note` is a line for the item's card. A host's entries have none.
 pub data Entry { name: Text, note: Text = "" }
 
-pub type Catalog { pub readonly entries: List<Entry>, search_keys: List<Text> }
-  where entries.size >= 2 and search_keys.size == entries.size
+pub type Catalog {
+  pub readonly entries: List<Entry>,
+  pub readonly widest_name: Size,  // in columns
+  search_keys: List<Text>,
+} where entries.size >= 2 and search_keys.size == entries.size
 
 pub type ListError = too_short | control_character(line: Int)
 
@@ -56,7 +59,9 @@ pub fn Catalog.new(take listed: List<Entry>) -> Catalog {
   if entries.size < 2 { fail ListError.too_short }
   entries.sort_by(entry => sort_key(entry.name))
   search_keys = entries.map(entry => search_key(entry.name))
-  Catalog { entries, search_keys }
+  widest_name = entries.map(entry => unicode.display_width(entry.name)).max()
+    else panic("there are two entries")
+  Catalog { entries, widest_name, search_keys }
 }
 
 // Reads a host's list, which has an entry on each line.

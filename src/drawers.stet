@@ -1,11 +1,11 @@
 // The drawers, and one round's way of filling them. An item is known by its position in the
 // catalog.
 
-pub table Drawer | number: Int {
-  first          | 1
-  second         | 2
-  third          | 3
-  fourth         | 4
+pub table Drawer | number: Int | key: Char {
+  first          | 1           | '1'
+  second         | 2           | '2'
+  third          | 3           | '3'
+  fourth         | 4           | '4'
 }
 
 // Says which drawer holds each item, so no item can be left out or be in two.

@@ -1,0 +1,114 @@
+// Draws drawers, and the names in them.
+import unicode
+import extra/term_ui as ui
+import extra/tui { Frame, Run, Style }
+import ./catalog { Catalog }
+
+// One drawer on the screen. It scrolls back to its top when its `id` changes.
+pub data Front { id: Text, label: Text, style: Style, items: List<Size> }
+
+// Where the names go in a drawer. They read downward if they all fit. Otherwise they read across,
+// so that scrolling goes through them in order.
+data Grid { columns: Size, rows: Size, cell_width: Size, reads_down: Bool }
+
+fn Grid.new(count: Size, widest_name: Size, width: Size, height: Size) -> Grid {
+  most_columns = max((width + 1) / (widest_name + 1), 1)
+  reads_down = count <= most_columns * height
+  columns = if reads_down and count > 0 { count.ceil_div(height) } else { most_columns }
+  Grid { columns, rows: count.ceil_div(columns), cell_width: (width + 1) / columns, reads_down }
+}
+
+// Returns the positions, among `count` names, of those in this row.
+fn Grid.positions(self, row: Size, count: Size) -> List<Int> {
+  cells = List.filled_by(@columns, column => {
+    if @reads_down { column * @rows + row } else { row * @columns + column }
+  })
+
+  cells.filter(position => position < count)
+}
+
+// Draws the drawers two abreast. They scroll together.
+pub fn show(catalog: Catalog, fronts: [Front]) {
+  scroll_keys(fronts)
+  for pair in fronts.chunks(2) {
+    ui.row(height: :fill, () => {
+      for front in pair { drawer(catalog, front) }
+    })
+  }
+}
+
+// Returns the distance that a key has asked a list to scroll, in rows.
+pub fn scroll_request(list: Str) -> Int? {
+  (first, end) = ui.visible_items(list)
+  page = max(end - first - 1, 1)
+  if ui.is_pressed(:down) { return 1 }
+  if ui.is_pressed(:up) { return -1 }
+  if ui.is_pressed(:page_down) { return page }
+  if ui.is_pressed(:page_up) { return -page }
+  none
+}
+
+fn scroll_keys(fronts: [Front]) {
+  fullest = fronts.max_by(front => front.items.size) else return
+  rows = scroll_request(fullest.id) else return
+  for front in fronts { ui.scroll_by(front.id, rows) }
+}
+
+fn drawer(catalog: Catalog, front: Front) {
+  ui.column(width: :fill, height: :fill, () => {
+    plate = Run {
+      text: " {front.label} ",
+      style: Style { ..front.style, bold: true, reverse: true },
+    }
+
+    edge("╭", plate, "╮", front.style)
+    ui.row(height: :fill, () => {
+      side(2, front.style)
+      ui.with_size((width, height) => names(catalog, front, width, height))
+      side(1, front.style)
+    })
+
+    edge("╰", Run { text: "◖══════◗", style: front.style }, "╯", front.style)
+  })
+}
+
+// The top or the bottom of a drawer, with a label or a handle in the middle.
+fn edge(left: Str, middle: Run, right: Str, style: Style) {
+  ui.canvas(height: :fixed(1), (edit frame) => {
+    frame.put(0, 0, "{left}{"─".repeat(max(frame.columns - 2, 0))}{right}", style)
+    frame.put((frame.columns - tui.display_width(middle.text)) / 2, 0, middle.text, middle.style)
+  })
+}
+
+fn side(width: Size, style: Style) {
+  ui.canvas(width: :fixed(width), (edit frame) => {
+    for row in 0..frame.rows { frame.put(0, row, "│", style) }
+  })
+}
+
+fn names(catalog: Catalog, front: Front, width: Size, height: Size) {
+  // The last column is left for a scrollbar.
+  room: Size = max(width - 1, 0)
+  grid = Grid.new(front.items.size, catalog.widest_name, room, height)
+  ui.scroll_list(front.id, grid.rows, takes_focus: false, row => {
+    shown = grid.positions(row, front.items.size).map(at => catalog.entries[front.items[at]].name)
+
+    // A long name wraps, since two that were cut short might look the same. The bullet shows where
+    // each begins.
+    if catalog.widest_name > room {
+      ui.row(() => {
+        ui.label("• ", style: front.style)
+        ui.text(shown.join(""), width: :fill)
+      })
+    } else {
+      ui.label(shown.map(name => unicode.pad_end(name, grid.cell_width)).join("").trim_end())
+    }
+  })
+}
+
+test "a grid has a place for each name" (count: u8, widest: u8, width: u8, height: u8) {
+  grid = Grid.new(count, widest, width, height)
+  placed = List.filled_by(grid.rows, row => grid.positions(row, count)).flat_map(row => row)
+  expect placed.sorted() == List.filled_by(count, position => position)
+  expect grid.columns == 1 or grid.cell_width > widest
+}

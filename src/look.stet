@@ -1,0 +1,49 @@
+// The colors and the page furniture that every screen shares.
+import extra/term_ui as ui
+import extra/tui { Run, Style }
+import ./drawers { Drawer }
+
+pub const brass = Style { color: :yellow, bold: true }
+pub const muted = Style { dim: true }
+pub const strong = Style { bold: true }
+
+// On a larger terminal, the page is centered.
+const max_columns = 120
+const max_rows = 36
+
+pub table drawer_style(drawer: Drawer) -> Style {
+  :first  => Style { color: :cyan }
+  :second => Style { color: :green }
+  :third  => Style { color: :magenta }
+  :fourth => Style { color: :yellow }
+}
+
+// A key, and what it does on this screen.
+pub data Hint { key: Text, action: Text }
+
+// A screen, with the title and `status` above it and the hints below.
+pub fn page(status: Str, hints: [Hint], body: fn()) {
+  ui.with_size((columns, rows) => {
+    margins: (Size, Size) = (max(columns - max_columns, 0) / 2, max(rows - max_rows, 0) / 2)
+    ui.column(height: :fill, padding: margins, () => {
+      ui.row(gap: 2, padding: (1, 0), () => {
+        ui.label("THE CATALOG READS MINDS", style: brass)
+        ui.label(status, align: :right, width: :fill)
+      })
+
+      ui.separator()
+      ui.column(height: :fill, () => body())
+      hint_line(hints)
+    })
+  })
+}
+
+fn hint_line(hints: [Hint]) {
+  var runs = List<Run>()
+  for hint in hints + [Hint { key: "^Q", action: "quit" }] {
+    runs.push(Run { text: " {hint.key}", style: strong })
+    runs.push(Run { text: " {hint.action} ", style: muted })
+  }
+
+  ui.styled_text(runs)
+}
