@@ -1,8 +1,9 @@
 // An evening of games: what has been chosen so far, and which scene is showing.
 import random { Rng }
 import ./catalog { Catalog }
-import ./drawers { Drawer }
+import ./drawers { Deal, Drawer }
 import ./game { Allowance, Game }
+import ./search { Search }
 
 pub type Scene = choosing | playing(Frozen<Game>)
 
@@ -10,6 +11,7 @@ pub type App {
   pub readonly catalog: Frozen<Catalog>,
   pub readonly allowance: Allowance = 1,
   pub readonly scene: Scene = :choosing,
+  pub search: Search = Search.new(),
   rng: Rng,
 }
   // A game is about the whole catalog, and allows the lies that the guest was offered.
@@ -27,6 +29,7 @@ pub fn App.switch_allowance(edit self) {
 
 pub fn App.begin(edit self) {
   @scene = :playing(Frozen.of(Game.new(@catalog.entries.size, @allowance, edit @rng)))
+  @search = Search.new()
 }
 
 pub fn App.open(edit self, drawer: Drawer) {
@@ -34,6 +37,23 @@ pub fn App.open(edit self, drawer: Drawer) {
   var next = copy game.value
   next.open(drawer, edit @rng)
   @scene = :playing(Frozen.of(next))
+
+  // The next person to look at the screen mustn't see what she searched for.
+  @search = Search.new()
 }
 
-pub fn App.start_over(edit self) { @scene = :choosing }
+pub fn App.start_over(edit self) {
+  @scene = :choosing
+  @search = Search.new()
+}
+
+// Returns what to show of a drawer.
+pub fn App.listing(self, deal: Deal, drawer: Drawer) -> List<Size> {
+  claim every item in result { deal.contents(drawer).has(item) }
+  claim if @search.query.is_empty() { result == deal.contents(drawer) }
+
+  @catalog.search(deal.contents(drawer), @search.query)
+}
+
+// Digits go on opening drawers during a search, unless she may need them to spell a name.
+pub fn App.is_typing_digits(self) -> Bool { @search.is_typing and @catalog.has_drawer_numbers }

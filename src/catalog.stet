@@ -1,13 +1,15 @@
 // The items that a guest chooses among, in the order that they're shown.
 import text_search
 import unicode
+import ./drawers { Drawer }
 
 // `note` is a line for the item's card. A host's entries have none.
 pub data Entry { name: Text, note: Text = "" }
 
 pub type Catalog {
   pub readonly entries: List<Entry>,
-  pub readonly widest_name: Size,  // in columns
+  pub readonly widest_name: Size,         // in columns
+  pub readonly has_drawer_numbers: Bool,  // whether a name contains the key that opens a drawer
   search_keys: List<Text>,
 } where entries.size >= 2 and search_keys.size == entries.size
 
@@ -61,7 +63,9 @@ pub fn Catalog.new(take listed: List<Entry>) -> Catalog {
   search_keys = entries.map(entry => search_key(entry.name))
   widest_name = entries.map(entry => unicode.display_width(entry.name)).max()
     else panic("there are two entries")
-  Catalog { entries, widest_name, search_keys }
+  has_drawer_numbers =
+    search_keys.any(key => { Drawer.all.any(drawer => key.chars.has(drawer.key)) })
+  Catalog { entries, widest_name, has_drawer_numbers, search_keys }
 }
 
 // Reads a host's list, which has an entry on each line.

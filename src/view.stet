@@ -28,7 +28,10 @@ table times(lies: Allowance) -> Str {
 }
 
 fn choosing(edit app: App) {
-  hints = [Hint { key: "Enter", action: "I have one" }, Hint { key: "Tab", action: "lies" }]
+  hints = [
+    Hint { key: "Enter", action: "I have one" },
+    Hint { key: "Tab", action: "once or twice" },
+  ] + search_hints(app)
   look.page("{app.catalog.entries.size.with_commas()} cards", hints, () => {
     ui.column(padding: (1, 0), () => {
       ui.text("Choose one of these, and tell nobody.", style: look.strong)
@@ -36,12 +39,21 @@ fn choosing(edit app: App) {
       allowance_switch(app.allowance)
     })
 
-    items = app.catalog.all_items()
-    cabinet.show(app.catalog, [Front { id: "all", label: "Catalog", style: look.brass, items }])
+    items = app.catalog.search(app.catalog.all_items(), app.search.query)
+    cabinet.show(app.catalog, [
+      Front {
+        id: "catalog {app.search.query}",
+        label: with_matches("Catalog", app, items.size),
+        style: look.brass,
+        items,
+      },
+    ])
+    search_line(app)
   })
 
   if ui.is_pressed(:tab) { app.switch_allowance() }
   if ui.is_pressed(:enter) { app.begin() }
+  ui.on_event(event => app.search.handle(event))
 }
 
 fn allowance_switch(allowance: Allowance) {
@@ -59,25 +71,56 @@ fn allowance_switch(allowance: Allowance) {
 
 fn asking(edit app: App, game: Game, deal: Deal) {
   round = game.rounds.size + 1
-  hints = [Hint { key: "1-4", action: "open a drawer" }, Hint { key: "^N", action: "new game" }]
+  open_hint = if app.is_typing_digits() {
+    Hint { key: "Enter", action: "stop typing, to open a drawer" }
+  } else {
+    Hint { key: "1-4", action: "open a drawer" }
+  }
+
+  hints = [open_hint] + search_hints(app) + [Hint { key: "^N", action: "new game" }]
   look.page("Round {round} · you may lie {times(game.allowance)} in all", hints, () => {
     ui.column(padding: (1, 0), () => {
       ui.text("Open the drawer that holds your choice.", style: look.strong)
     })
 
-    fronts = Drawer.all.map(drawer => Front {
-      id: "round {round} drawer {drawer.number}",
-      label: "{drawer.number}",
-      style: look.drawer_style(drawer),
-      items: deal.contents(drawer),
+    fronts = Drawer.all.map(drawer => {
+      items = app.listing(deal, drawer)
+      Front {
+        id: "round {round} drawer {drawer.number} {app.search.query}",
+        label: with_matches("{drawer.number}", app, items.size),
+        style: Style { ..look.drawer_style(drawer), dim: items.is_empty() },
+        items,
+      }
     })
 
     cabinet.show(app.catalog, fronts)
+    search_line(app)
   })
 
   for drawer in Drawer.all {
-    if ui.is_pressed(:char(drawer.key)) { app.open(drawer) }
+    if not app.is_typing_digits() and ui.is_pressed(:char(drawer.key)) { app.open(drawer) }
   }
+
+  if ui.is_pressed(:enter) { app.search.stop_typing() }
+  ui.on_event(event => app.search.handle(event))
+}
+
+fn search_hints(app: App) -> List<Hint> {
+  if app.search.is_active() { return [Hint { key: "Esc", action: "show all" }] }
+  [Hint { key: "/", action: "search" }, Hint { key: "↑↓", action: "scroll" }]
+}
+
+fn with_matches(label: Str, app: App, count: Size) -> Text {
+  if app.search.query.is_empty() { return label }
+  "{label} · {count.with_noun("match", "matches")}"
+}
+
+fn search_line(app: App) {
+  if not app.search.is_active() {
+    return ui.label(" Type a few letters to search. I promise not to look.", style: look.muted)
+  }
+
+  ui.label(" Search: {app.search.query}{if app.search.is_typing { "▏" } else { "" }}")
 }
 
 fn ending(edit app: App, message: Str) {

@@ -73,3 +73,48 @@ test "long names aren't cut short" {
   guest.press("\r")
   expect guest.find("Morning") != guest.find("Evening")
 }
+
+test "typing searches the catalog, and Esc shows all of it again" {
+  var guest = Guest.new(creatures())
+  guest.press(each("ot", "/OT", "otx\x7f", "\x1b[200~ot\n\x1b[201~"))
+  expect guest.drawers() == [["Axolotl", "Mammoth", "Moth", "Otter", "Parrot", "Sloth"]]
+  expect guest.screen.contains("6 matches")
+  guest.press("\x1b")
+  expect guest.drawers()[0].size == 100
+}
+
+test "a search leaves an entry in its drawer, and opening that clears the search" (seed: Int) {
+  var guest = Guest.new(creatures(), seed)
+  guest.press("\r")
+  drawer = guest.find("Quokka")
+  guest.press("quo")
+  expect guest.find("Quokka") == drawer and guest.drawers().sum(words => words.size) == 1
+  guest.press("{drawer}")
+  expect guest.screen.contains("Round 2 ·") and guest.drawers().sum(words => words.size) == 100
+}
+
+test "in a list with digits, they're typed until Enter" {
+  var guest = Guest.new(numbers(601))
+  guest.press("\r/14\x7f\x7f432")
+  expect guest.screen.contains("Round 1 ·") and guest.drawers().flat_map(words => words) == ["432"]
+  guest.press("\r{guest.find("432")}")
+  expect guest.screen.contains("Round 2 ·")
+}
+
+test "a search after scrolling starts from the top" {
+  var guest = Guest.new(numbers(2000))  // The matches don't all fit, either.
+  guest.press("{page_down}{page_down}/1")
+  expect guest.drawers()[0][..3] == ["1", "10", "11"]
+}
+
+test "searching has no effect on the game" (answers: [Drawer; 6], pick: u8, seed: Int) {
+  var silent = Guest.new(creatures(), seed), searcher = Guest.new(creatures(), seed)
+  name = creature_names()[pick % 100]
+  silent.press("\r")
+  searcher.press("{name}\r")
+  for answer in answers {
+    silent.press("{answer.number}")
+    searcher.press("{name}{answer.number}")
+    expect searcher.app.scene == silent.app.scene
+  }
+}
