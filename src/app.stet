@@ -7,10 +7,14 @@ import ./search { Search }
 
 pub type Scene = choosing | playing(Frozen<Game>)
 
+// How much has been given away, once a game has named an item. The host sets the pace.
+pub type Reveal = nothing_yet | card | lies
+
 pub type App {
   pub readonly catalog: Frozen<Catalog>,
   pub readonly allowance: Allowance = 1,
   pub readonly scene: Scene = :choosing,
+  pub readonly revealed: Reveal = :nothing_yet,
   pub search: Search = Search.new(),
   rng: Rng,
 }
@@ -29,6 +33,7 @@ pub fn App.switch_allowance(edit self) {
 
 pub fn App.begin(edit self) {
   @scene = :playing(Frozen.of(Game.new(@catalog.entries.size, @allowance, edit @rng)))
+  @revealed = :nothing_yet
   @search = Search.new()
 }
 
@@ -45,6 +50,14 @@ pub fn App.open(edit self, drawer: Drawer) {
 pub fn App.start_over(edit self) {
   @scene = :choosing
   @search = Search.new()
+}
+
+pub fn App.reveal_more(edit self) {
+  match @revealed {
+    :nothing_yet => @revealed = :card
+    :card => @revealed = :lies
+    :lies => @start_over()
+  }
 }
 
 // Returns what to show of a drawer.

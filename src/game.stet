@@ -87,6 +87,22 @@ pub fn Game.open(edit self, opened: Drawer, edit rng: Rng) {
   @stage = next_stage(@spare_lies, edit rng)
 }
 
+// Returns the rounds in which the guest lied, counting from 1, if she chose `item`.
+pub fn Game.lies(self, item: Size) -> List<Int> {
+  require item < @spare_lies.size
+  claim every at, round in @rounds { result.has(at + 1) == round.is_lie(item) }
+  claim every number in result { 1 <= number <= @rounds.size }
+  claim result.size == lies_told(@rounds, item)
+  claim if @stage == :named(item) { result.size <= @allowance }
+
+  var numbers = List<Int>()
+  for at, round in @rounds {
+    if round.is_lie(item) { numbers.push(at + 1) }
+  }
+
+  numbers
+}
+
 // A guest who keeps to her allowance is never told of another item, or that nothing fits.
 pub proof fn fair_guest_is_read_correctly(game: Game, choice: Size) {
   require choice < game.spare_lies.size

@@ -60,6 +60,7 @@ test "a fair guest's choice is named, and her lies are found" (
   (game, lied_in) = play(count, allowance, choice, lies[..each(0..=allowance)], seed)
   expect game.stage == :named(choice)
   for at, round in game.rounds { expect round.is_lie(choice) == lied_in.has(at) }
+  expect game.lies(choice) == lied_in.map(at => at + 1)
 }
 
 // No method can do better on any of these.

@@ -38,6 +38,13 @@ pub fn page(status: Str, hints: [Hint], body: fn()) {
   })
 }
 
+// Puts the children halfway down the page.
+pub fn middle(children: fn()) {
+  ui.spacer()
+  ui.column(gap: 1, () => children())
+  ui.spacer()
+}
+
 fn hint_line(hints: [Hint]) {
   var runs = List<Run>()
   for hint in hints + [Hint { key: "^Q", action: "quit" }] {

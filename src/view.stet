@@ -1,9 +1,10 @@
 // What the screen shows, and what each key does.
 import extra/term_ui as ui
 import extra/tui { Run, Style }
-import ./app { App }
+import ./app { App, Reveal }
 import ./cabinet { Front }
 import ./drawers { Deal, Drawer }
+import ./finale
 import ./game { Allowance, Game }
 import ./look { Hint }
 
@@ -16,8 +17,8 @@ pub fn show(edit app: App) {
     :choosing => choosing(edit app)
     :playing(game) => match game.stage {
       :asking(deal) => asking(edit app, game, deal)
-      :named(item) => ending(edit app, "You chose {app.catalog.entries[item].name}.")
-      :stumped => ending(edit app, "Nothing fits. You lied more than {times(game.allowance)}!")
+      :named(item) => revealing(edit app, game, item)
+      :stumped => stumped(edit app, game)
     }
   }
 }
@@ -123,12 +124,40 @@ fn search_line(app: App) {
   ui.label(" Search: {app.search.query}{if app.search.is_typing { "▏" } else { "" }}")
 }
 
-fn ending(edit app: App, message: Str) {
-  look.page("", [Hint { key: "Enter", action: "play again" }], () => {
-    ui.spacer()
-    ui.text(message, style: look.strong, align: :center)
-    ui.spacer()
+table next_step(revealed: Reveal) -> Str {
+  :nothing_yet => "draw the card"
+  :card        => "and did I lie?"
+  :lies        => "play again"
+}
+
+fn revealing(edit app: App, game: Game, item: Size) {
+  entry = app.catalog.entries[item]
+  hints = [Hint { key: "Enter", action: next_step(app.revealed) }]
+  look.page("After {game.rounds.size} rounds", hints, () => match app.revealed {
+    :nothing_yet => look.middle(() => {
+      ui.text("I have it.", style: look.brass, align: :center)
+      ui.text("Tell the room what you chose, if you dare.", align: :center)
+    })
+    :card => look.middle(() => {
+      ui.text("You were thinking of", align: :center)
+      finale.card(entry, item)
+    })
+    :lies => {
+      finale.card(entry, item)
+      ui.label("")
+      finale.ledger(game, item)
+    }
   })
+
+  if ui.is_pressed(:enter) { app.reveal_more() }
+}
+
+fn stumped(edit app: App, game: Game) {
+  hints = [Hint { key: "Enter", action: "play again" }]
+  look.page("After {game.rounds.size} rounds", hints, () => look.middle(() => {
+    ui.text("No card fits your answers.", style: look.brass, align: :center)
+    ui.text("Whatever you chose, you lied more than {times(game.allowance)}.", align: :center)
+  }))
 
   if ui.is_pressed(:enter) { app.start_over() }
 }

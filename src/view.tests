@@ -35,8 +35,48 @@ test "a guest who lies twice at the harder setting is read" (
   name = creature_names()[pick % 100]
   var guest = Guest.new(creatures(), seed)
   guest.press("\t\r")
-  expect guest.answer_all(name, [lies[0], lies[1]]) <= 8
-  expect guest.screen.contains("You chose {name}.")
+  rounds = guest.answer_all(name, lies)
+  expect rounds <= 8 and guest.screen.contains("I have it.") and not guest.screen.contains(name)
+  guest.press("\r")
+  expect guest.screen.contains(" {name} ") and not guest.screen.contains("Round")
+  guest.press("\r")
+  ledger = guest.screen.lines().filter(line => line.contains("You opened"))
+  expect ledger.size == rounds
+  for at, line in ledger {
+    expect line.contains("Round {at + 1} ")
+      and line.contains("A lie!") == lies.any(lie => lie == at + 1)
+  }
+}
+
+test "the ledger says which drawer she opened, and which she should have" {
+  var guest = Guest.new(creatures(), seed: 7)
+  guest.press("\r")
+  truth = guest.find("Otter")
+  _ = guest.answer_all("Otter", [1])
+  guest.press("\r\r")
+  expect guest.screen.contains("Has a favorite rock.")
+    and guest.screen.contains("You lied in round 1.")
+  expect guest.screen.contains("You opened {truth % 4 + 1}, but it was in {truth}. A lie!")
+
+  // The next game starts afresh.
+  guest.press("\r\r")
+  _ = guest.answer_all("Yeti")
+  expect guest.screen.contains("I have it.")
+  guest.press("\r\r")
+  expect guest.screen.contains("Yeti") and guest.screen.contains("You never lied.")
+}
+
+test "it says so when nothing fits" {
+  var guest = Guest.new(Catalog.from_list("tea\ncoffee"))
+  guest.press("\r")
+  for _ in 0..2 {
+    empty = guest.drawers().find_where(words => words.is_empty()) else panic("two are empty")
+    guest.press("{empty + 1}")
+  }
+
+  expect guest.screen.contains("you lied more than once")
+  guest.press("\r")
+  expect guest.screen.contains("Choose one")
 }
 
 test "Tab switches the allowance, but not during a game" {
