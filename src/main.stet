@@ -1,4 +1,4 @@
-// catalog
+// catalog [LIST]
 //
 // Plays game after game on the terminal, until the user quits.
 import cli
@@ -7,11 +7,16 @@ import screen_io { ScreenIo }
 import terminal
 import extra/term_ui as ui
 import ./app { App }
+import ./catalog { Catalog }
 import ./creatures { creatures }
 import ./view
 
 // Reads the mind of a guest who has chosen an item, even if she lies.
-data Options is cli.Cli {}
+data Options {
+  list: cli.File?,  // a text file with an entry on each line, to use in place of the creatures
+}
+
+Options is cli.Cli { list as "LIST" }
 
 // How long the program has to finish after a signal such as SIGTERM.
 const time_to_stop = 5s
@@ -31,9 +36,15 @@ fn run_on_screen(edit app: App) -> ui.Ending {
   ending
 }
 
+fn load_catalog(list: cli.File?) -> Catalog {
+  file = list else return creatures()
+  Catalog.from_list(io.read_text(file.path()))
+}
+
 fn main() -> u8 {
-  _ = cli.read<Options>("catalog") catch e { return cli.report(e) }
-  var app = App.new(creatures(), Random.bytes(8).load_le64(0))
+  options = cli.read<Options>("catalog") catch e { return cli.report(e) }
+  items = load_catalog(options.list) catch e { return io.report(1, "catalog: {e}") }
+  var app = App.new(items, Random.bytes(8).load_le64(0))
   ending = run_on_screen(edit app) catch e {
     return io.report(1, "catalog: can't use the terminal: {e}")
   }
