@@ -16,12 +16,19 @@ pub type App {
   pub readonly scene: Scene = :choosing,
   pub readonly revealed: Reveal = :nothing_yet,
   pub search: Search = Search.new(),
+  earlier: List<Frozen<Game>> = [],  // the game before each of its answers
   rng: Rng,
 }
   // A game is about the whole catalog, and allows the lies that the guest was offered.
-  claim if @scene is :playing(game) {
-    game.spare_lies.size == @catalog.entries.size and game.allowance == @allowance
+  claim match @scene {
+    :choosing => @earlier.is_empty()
+    :playing(game) => is_set_up(game, @catalog.entries.size, @allowance)
   }
+  claim every game in @earlier { is_set_up(game, @catalog.entries.size, @allowance) }
+
+spec fn is_set_up(game: Game, item_count: Int, allowance: Int) -> Bool {
+  game.spare_lies.size == item_count and game.allowance == allowance
+}
 
 pub fn App.new(take catalog: Catalog, seed: i128) -> App {
   App { catalog: Frozen.of(catalog), rng: random.new(seed) }
@@ -33,12 +40,15 @@ pub fn App.switch_allowance(edit self) {
 
 pub fn App.begin(edit self) {
   @scene = :playing(Frozen.of(Game.new(@catalog.entries.size, @allowance, edit @rng)))
+  @earlier.clear()
   @revealed = :nothing_yet
   @search = Search.new()
 }
 
 pub fn App.open(edit self, drawer: Drawer) {
   :playing(game) = @scene else return
+  if game.stage is not :asking(_) { return }
+  @earlier.push(game)
   var next = copy game.value
   next.open(drawer, edit @rng)
   @scene = :playing(Frozen.of(next))
@@ -47,7 +57,19 @@ pub fn App.open(edit self, drawer: Drawer) {
   @search = Search.new()
 }
 
+// A slip of the finger needn't cost a lie, so long as the card hasn't been drawn.
+pub fn App.can_take_back(self) -> Bool { not @earlier.is_empty() and @revealed is :nothing_yet }
+
+// Brings back the last round, with its drawers as they were.
+pub fn App.take_back(edit self) {
+  if @can_take_back() and @earlier.pop() is some(game) {
+    @scene = :playing(game)
+    @search = Search.new()
+  }
+}
+
 pub fn App.start_over(edit self) {
+  @earlier.clear()
   @scene = :choosing
   @search = Search.new()
 }

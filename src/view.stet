@@ -12,6 +12,7 @@ import ./look { Hint }
 pub fn show(edit app: App) {
   if ui.is_pressed(:char('q'), mods: :ctrl) { ui.quit() }
   if ui.is_pressed(:char('n'), mods: :ctrl) { app.start_over() }
+  if ui.is_pressed(:left) { app.take_back() }
 
   match copy app.scene {
     :choosing => choosing(edit app)
@@ -73,12 +74,15 @@ fn allowance_switch(allowance: Allowance) {
 fn asking(edit app: App, game: Game, deal: Deal) {
   round = game.rounds.size + 1
   open_hint = if app.is_typing_digits() {
-    Hint { key: "Enter", action: "stop typing, to open a drawer" }
+    Hint { key: "Enter", action: "stop typing" }
   } else {
     Hint { key: "1-4", action: "open a drawer" }
   }
 
-  hints = [open_hint] + search_hints(app) + [Hint { key: "^N", action: "new game" }]
+  hints = [open_hint]
+    + search_hints(app)
+    + take_back_hints(app)
+    + [Hint { key: "^N", action: "new game" }]
   look.page("Round {round} · you may lie {times(game.allowance)} in all", hints, () => {
     ui.column(padding: (1, 0), () => {
       ui.text("Open the drawer that holds your choice.", style: look.strong)
@@ -111,6 +115,10 @@ fn search_hints(app: App) -> List<Hint> {
   [Hint { key: "/", action: "search" }, Hint { key: "↑↓", action: "scroll" }]
 }
 
+fn take_back_hints(app: App) -> List<Hint> {
+  if app.can_take_back() { [Hint { key: "←", action: "back" }] } else { [] }
+}
+
 fn with_matches(label: Str, app: App, count: Size) -> Text {
   if app.search.query.is_empty() { return label }
   "{label} · {count.with_noun("match", "matches")}"
@@ -132,7 +140,7 @@ table next_step(revealed: Reveal) -> Str {
 
 fn revealing(edit app: App, game: Game, item: Size) {
   entry = app.catalog.entries[item]
-  hints = [Hint { key: "Enter", action: next_step(app.revealed) }]
+  hints = [Hint { key: "Enter", action: next_step(app.revealed) }] + take_back_hints(app)
   look.page("After {game.rounds.size} rounds", hints, () => match app.revealed {
     :nothing_yet => look.middle(() => {
       ui.text("I have it.", style: look.brass, align: :center)
@@ -153,7 +161,7 @@ fn revealing(edit app: App, game: Game, item: Size) {
 }
 
 fn stumped(edit app: App, game: Game) {
-  hints = [Hint { key: "Enter", action: "play again" }]
+  hints = [Hint { key: "Enter", action: "play again" }] + take_back_hints(app)
   look.page("After {game.rounds.size} rounds", hints, () => look.middle(() => {
     ui.text("No card fits your answers.", style: look.brass, align: :center)
     ui.text("Whatever you chose, you lied more than {times(game.allowance)}.", align: :center)

@@ -2,6 +2,7 @@ import ./catalog { Catalog }
 import ./creatures { creatures }
 import ./guest { Guest }
 
+const left = "\x1b[D"
 const down = "\x1b[B"
 const page_down = "\x1b[6~"
 
@@ -157,4 +158,29 @@ test "searching has no effect on the game" (answers: [Drawer; 6], pick: u8, seed
     searcher.press("{name}{answer.number}")
     expect searcher.app.scene == silent.app.scene
   }
+}
+
+test "an answer that's taken back isn't counted" (slip: Drawer, seed: Int) {
+  var guest = Guest.new(creatures(), seed)
+  guest.press("\r")
+  first_round = copy guest.screen
+  guest.press("{slip.number}{slip.number}{left}{left}{left}")
+  expect guest.screen == first_round
+  _ = guest.answer_all("Wombat", [2])
+  guest.press("\r\r")
+  expect guest.screen.contains("Wombat") and guest.screen.contains("You lied in round 2.")
+}
+
+test "the last answer can be taken back until the card is drawn" {
+  var guest = Guest.new(creatures())
+  guest.press("\r")
+  rounds = guest.answer_all("Wombat")
+  guest.press(left)
+  expect guest.screen.contains("Round {rounds} ·")
+  guest.press("{guest.find("Wombat")}\r{left}")
+  expect guest.screen.contains("You were thinking of")
+
+  // Nor does it reach back into a game that has been left.
+  guest.press("\x0e{left}\r{left}")
+  expect guest.screen.contains("Round 1 ·")
 }
