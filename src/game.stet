@@ -103,6 +103,15 @@ pub fn Game.lies(self, item: Size) -> List<Int> {
   numbers
 }
 
+// Returns whether the guest must have lied by now, whatever she chose.
+pub fn Game.has_caught_a_lie(self) -> Bool {
+  claim if result {
+    every item in 0..@spare_lies.size { lies_told(@rounds, item) > 0 }
+  }
+
+  @spare_lies.all(spare => spare < @allowance)
+}
+
 // A guest who keeps to her allowance is never told of another item, or that nothing fits.
 pub proof fn fair_guest_is_read_correctly(game: Game, choice: Size) {
   require choice < game.spare_lies.size

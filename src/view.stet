@@ -4,6 +4,7 @@ import extra/tui { Run, Style }
 import ./app { App, Reveal }
 import ./cabinet { Front }
 import ./drawers { Deal, Drawer }
+import ./eye
 import ./finale
 import ./game { Allowance, Game }
 import ./look { Hint }
@@ -71,6 +72,30 @@ fn allowance_switch(allowance: Allowance) {
   ui.styled_text(runs)
 }
 
+// What the Catalog mutters as it works. It accuses her only when it's sure.
+fn patter(game: Game) -> Str {
+  possible = game.spare_lies.count(spare => spare >= 0)
+  if game.has_caught_a_lie() {
+    return if possible == 2 {
+      "Your lying has only delayed me."
+    } else {
+      "You have lied to me. I felt it."
+    }
+  }
+
+  musings = [
+    "Or don't. I shall know.",
+    "I have moved things about.",
+    "Keep a straight face.",
+    "A shape, in the fog…",
+  ]
+  if possible == 2 {
+    "I can almost read the card."
+  } else {
+    musings[game.rounds.size % musings.size]
+  }
+}
+
 fn asking(edit app: App, game: Game, deal: Deal) {
   round = game.rounds.size + 1
   open_hint = if app.is_typing_digits() {
@@ -85,7 +110,10 @@ fn asking(edit app: App, game: Game, deal: Deal) {
     + [Hint { key: "^N", action: "new game" }]
   look.page("Round {round} · you may lie {times(game.allowance)} in all", hints, () => {
     ui.column(padding: (1, 0), () => {
-      ui.text("Open the drawer that holds your choice.", style: look.strong)
+      ui.styled_text([
+        Run { text: "Open the drawer that holds your choice.  ", style: look.strong },
+        Run { text: patter(game), style: Style { italic: true } },
+      ])
     })
 
     fronts = Drawer.all.map(drawer => {
@@ -143,6 +171,7 @@ fn revealing(edit app: App, game: Game, item: Size) {
   hints = [Hint { key: "Enter", action: next_step(app.revealed) }] + take_back_hints(app)
   look.page("After {game.rounds.size} rounds", hints, () => match app.revealed {
     :nothing_yet => look.middle(() => {
+      eye.staring()
       ui.text("I have it.", style: look.brass, align: :center)
       ui.text("Tell the room what you chose, if you dare.", align: :center)
     })
@@ -163,6 +192,7 @@ fn revealing(edit app: App, game: Game, item: Size) {
 fn stumped(edit app: App, game: Game) {
   hints = [Hint { key: "Enter", action: "play again" }] + take_back_hints(app)
   look.page("After {game.rounds.size} rounds", hints, () => look.middle(() => {
+    eye.narrowed()
     ui.text("No card fits your answers.", style: look.brass, align: :center)
     ui.text("Whatever you chose, you lied more than {times(game.allowance)}.", align: :center)
   }))

@@ -184,3 +184,45 @@ test "the last answer can be taken back until the card is drawn" {
   guest.press("\x0e{left}\r{left}")
   expect guest.screen.contains("Round 1 ·")
 }
+
+test "the eye opens by itself" {
+  var guest = Guest.new(creatures())
+  guest.press("\r")
+  _ = guest.answer_all("Owl")
+  shut = copy guest.screen
+  for _ in 0..9 {
+    guest.session.advance(110ms)
+    guest.press("")
+  }
+
+  expect guest.screen.count("█") > shut.count("█")
+}
+
+test "a guest is accused only once she has lied" (seed: Int) {
+  var guest = Guest.new(Catalog.from_list("tea\ncoffee"), seed)
+  guest.press("\t\r")
+  guest.press("{guest.find("tea")}")
+  expect guest.screen.contains("I can almost read the card.")
+  guest.press("{guest.find("coffee")}")
+  expect guest.screen.contains("Your lying has only delayed me.")
+}
+
+type Keystroke = open(Drawer) | enter | tab | back | escape | scroll | erase | restart | typed(Char)
+
+test "no keys break a screen of any size" (keys: List<Keystroke>, columns: u8, rows: u8) {
+  size = (Int(columns), Int(rows) / 4)
+  var guest = Guest.new(Catalog.from_list("tea\n烏龍茶 2\na very long drink indeed"), size: size)
+  for key in keys {
+    guest.press(match key {
+      :open(drawer) => "{drawer.number}"
+      :enter => "\r"
+      :tab => "\t"
+      :back => left
+      :escape => "\x1b"
+      :scroll => page_down
+      :erase => "\x7f"
+      :restart => "\x0e"
+      :typed(char) => "{char}"
+    })
+  }
+}
