@@ -1,21 +1,52 @@
-// Types into the built program, PROGRAM, on a terminal of its own, and checks what it draws.
-//
-// Keep this to starting, a key or two and quitting. Test whole screens with a ui.Session.
+// Plays a whole game with the built program, PROGRAM, on a terminal of its own. The host's list
+// has a million entries, and the guest searches for hers and lies twice.
 import exec
+import io
 import net
 import settings
 import tasks
 import extra/tui
 
-// Plays the program's output on `screen`, which is a terminal emulator, until that shows `text`.
-fn wait_for(terminal: net.Conn, edit screen: tui.Pane, text: Str) {
-  while not screen.frame(0).text().contains(text) {
-    output = tasks.limit_waits(10s, () => terminal.next()) catch _ { none }
-    _ = screen.push(output else panic("it didn't show {text}, but {screen.frame(0).text()}"))
+const entry_count = 1_000_000
+const choice = "Specimen 0654321"
+const lie_in = [2, 9]
+
+// Plays the program's output on `screen`, which is a terminal emulator, until a finished frame
+// shows one of `texts`.
+fn wait_for(terminal: net.Conn, edit screen: tui.Pane, texts: [Str]) -> Text {
+  loop {
+    shown = screen.frame(0).text()
+    if not screen.is_updating() and texts.any(text => shown.contains(text)) { return shown }
+    output = tasks.limit_waits(60s, () => terminal.next()) catch _ { none }
+    _ = screen.push(output else panic("it didn't show {texts}, but {shown}"))
   }
 }
 
+fn play(terminal: net.Conn) {
+  var screen = tui.Pane.new(80, 24, 0)
+  _ = wait_for(terminal, edit screen, ["1,000,000 cards"])
+  terminal.add("\t\r".bytes)
+
+  var round = 1
+  loop {
+    next = wait_for(terminal, edit screen, ["Round {round} ·", "I have it."])
+    if next.contains("I have it.") { break }
+    terminal.add("\x1b[200~{choice}\x1b[201~".bytes)
+    shown = wait_for(terminal, edit screen, ["Search: {choice}"])
+    truth = [1, 2, 3, 4].first_where(drawer => shown.contains("{drawer} · 1 match"))
+      else panic("her choice is in no drawer: {shown}")
+    if shown.count("0 matches") != 3 { panic("her choice is in two drawers: {shown}") }
+    terminal.add("\r{if lie_in.has(round) { truth % 4 + 1 } else { truth }}".bytes)
+    round += 1
+  }
+
+  terminal.add("\r\r".bytes)
+  shown = wait_for(terminal, edit screen, ["You lied in rounds 2 and 9."])
+  if not shown.contains(choice) { panic("it named something else: {shown}") }
+}
+
 fn main() {
+  io.save("list.txt", List.filled_by(entry_count, at => "Specimen {at.zero_pad(7)}").join("\n"))
   program = settings.program("PROGRAM") else panic("PROGRAM isn't set")
   options = exec.Start {
     input: :terminal,
@@ -25,13 +56,9 @@ fn main() {
     input_permit: exec.any_input(),
   }
 
-  // To pass arguments, write "{program} ARG" in place of `program`.
-  :started(child) = exec.start(program, options) else panic("it didn't start")
+  :started(child) = exec.start("{program} list.txt", options) else panic("it didn't start")
   terminal = Exec.stream(child, :input) else panic("it has no terminal")
-  var screen = tui.Pane.new(80, 24, 0)
-  wait_for(terminal, edit screen, "Aardvark")
-  terminal.add("\r".bytes)
-  wait_for(terminal, edit screen, "Round 1")
+  play(terminal)
   terminal.add("\x11".bytes)
 
   // Read to the end, since it can't end while the terminal's buffer is full.
