@@ -14,3 +14,17 @@
 4. It points out every round in which I lied, and never one in which I told the truth.
 5. Whatever I answer, the game comes to an end.
 6. It learns only from the drawers that I open, and never from what I search for.
+
+## Other rules
+- The game ends as soon as just one item is possible, even if she has lies left.
+- The drawers hold equally many items, give or take one, so a list of two or three leaves some
+  empty. Opening an empty one is a lie like any other.
+- Entries that differ only in case, spacing or invisible characters are one entry, spelled as the
+  first was. Accents make a different entry. Blank lines are skipped.
+- A list is refused, with exit code 1, if it can't be read, isn't UTF-8, has a control character
+  other than white space, or has fewer than two different entries.
+- Entries are shown in alphabetical order, with whole numbers by their value. A long one wraps.
+- A search matches any part of a name, ignoring case and accents. It's cleared at each answer.
+- Between rounds, the Catalog says that she has lied only if that's so whatever she chose.
+- The allowance carries over to the next game. Nothing is saved.
+- Ctrl-Q exits with 0, and Ctrl-C with 130.
