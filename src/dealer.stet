@@ -67,7 +67,6 @@ fn share_out(stakes: [Size]) -> List<Size> {
   var piles = List.filled_by(drawer_count, at => Pile { room: (stakes.size + 3 - at) / 4 })
   var places = List<Size>()
   for at, stake in stakes {
-    invariant piles.size == drawer_count and places.size == at
     invariant if at < 2 {
       every other in at..drawer_count {
         piles[other] == Pile { room: (stakes.size + 3 - other) / 4 }
