@@ -40,8 +40,9 @@ fn with_single_spaces(text: Str) -> Text { unicode.words(text).list().join(" ") 
 fn sort_key(name: Str) -> Text {
   var key = List<u8>()
   for run in search_key(name).bytes.chunks_by(byte => byte.is_digit()) {
-    if run[0].is_digit() { key.extend(run.size.zero_pad(4)) }
-    key.extend(run)
+    significant = run[run.skip(0, "0")..]
+    if run[0].is_digit() { key.extend(significant.size.zero_pad(4)) }
+    key.extend(significant)
   }
 
   key.utf8_lossy()

@@ -8,6 +8,7 @@ fn found(list: Str, query: Str) -> List<Text> {
 test "entries are sorted by their letters and by the value of their numbers" {
   expect names("pear\nZest\nÉclair\nfig") == ["Éclair", "fig", "pear", "Zest"]
   expect names("Apollo 11\n100\nApollo 9\n20\n3") == ["3", "20", "100", "Apollo 9", "Apollo 11"]
+  expect names("10\n9\n007\n0") == ["0", "007", "9", "10"]
 }
 
 test "blank lines, spare blanks and a byte-order mark are dropped" {
