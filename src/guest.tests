@@ -4,6 +4,17 @@ import ./app { App }
 import ./catalog { Catalog }
 import ./view
 
+pub const up = "\x1b[A"
+pub const down = "\x1b[B"
+pub const left = "\x1b[D"
+pub const page_up = "\x1b[5~"
+pub const page_down = "\x1b[6~"
+
+// The terminals on which everything has to be within reach.
+pub data Window { columns: Columns, rows: Rows }
+pub type Columns = Int where 40 <= it <= 130
+pub type Rows = Int where 16 <= it <= 40
+
 pub type Guest { pub app: App, pub session: ui.Session, pub screen: Text = "" }
 
 pub fn Guest.new(take catalog: Catalog, seed: Int = 0, size: (Int, Int) = (80, 24)) -> Guest {
@@ -30,7 +41,7 @@ pub fn Guest.drawers(self) -> List<List<Text>> {
     // Between the left and the right drawer there are two borders, with nothing between them.
     for at, cell in line.split_text("│").list() {
       if at % 2 == 0 or first_of_row + at / 2 >= drawers.size { continue }
-      for word in cell.words() {
+      for word in cell.trim_suffix("┃").words() {  // A scrollbar may touch the last word.
         if word.bytes[0].is_letter() or word.bytes[0].is_digit() {
           drawers[first_of_row + at / 2].push(word)
         }
@@ -39,6 +50,26 @@ pub fn Guest.drawers(self) -> List<List<Text>> {
   }
 
   drawers
+}
+
+// Presses a key until the screen stops changing, and calls `look` on each screen on the way.
+pub fn Guest.scroll(edit self, key: Str, look: fn(Guest)) {
+  loop {
+    look(self)
+    before = copy @screen
+    @press(key)
+    if @screen == before { return }
+  }
+}
+
+// Returns all the words that she sees in each drawer as she scrolls to the end, sorted.
+pub fn Guest.rummage(edit self, key: Str) -> List<List<Text>> {
+  var seen = List.filled(@drawers().size, Set<Text>())
+  @scroll(key, guest => {
+    for at, words in guest.drawers() { seen[at].extend(words) }
+  })
+
+  seen.map(words => words.keys().sorted())
 }
 
 // Returns the number of the drawer that she sees this name in.

@@ -1,10 +1,6 @@
 import ./catalog { Catalog }
 import ./creatures { creatures }
-import ./guest { Guest }
-
-const left = "\x1b[D"
-const down = "\x1b[B"
-const page_down = "\x1b[6~"
+import ./guest { Guest, down, left, page_down }
 
 type RoundNumber = Int where 1 <= it <= 8
 
