@@ -1,0 +1,111 @@
+import ./catalog { Catalog }
+import ./creatures { creatures }
+import ./guest { Guest, Window, down, page_down, page_up, up }
+
+// What a guest remembers of a round: the drawer that she saw her choice in, and the one she opened.
+data Memory { holder: Int, opened: Int }
+
+// In this round, she opens the drawer that's `shift` places on from the true one.
+data Lie { round: RoundIndex, shift: Shift }
+type RoundIndex = Int where 0 <= it < 8
+type Shift = Int where 1 <= it <= 3
+
+// Plays at the harder setting, as far as "I have it." She looks for `word` by searching.
+fn play(edit player: Guest, word: Str, lies: [Lie]) -> List<Memory> {
+  var memories = List<Memory>()
+  player.press("\t\r")
+  while player.screen.contains("Open the drawer") {
+    player.press("/{word}\r")
+    holder = 1 + (player.rummage(down).find_where(words => words.has(word)) else panic("it's lost"))
+    shift = lies.first_where(lie => lie.round == memories.size)?.shift else 0
+    opened = (holder - 1 + shift) % 4 + 1
+    player.press("{opened}")
+    memories.push(Memory { holder, opened })
+  }
+
+  memories
+}
+
+// Returns the ledger that she expects, from her memory alone.
+fn true_ledger(memories: [Memory]) -> List<Text> {
+  List.filled_by(memories.size, at => {
+    Memory { holder, opened } = memories[at]
+    var marks = ["[ ]", "[ ]", "[ ]", "[ ]"]
+    marks[opened - 1] = "[✗]"
+    marks[holder - 1] = "[●]"
+    outcome = if holder == opened { "and there it was." } else { "but it was in {holder}. A lie!" }
+    "Round {at + 1} {marks.join("")} You opened {opened}, {outcome}"
+  })
+}
+
+fn true_verdict(memories: [Memory]) -> Text {
+  numbers = List.filled_by(memories.size, at => at + 1)
+  lies = numbers.filter(number => memories[number - 1].holder != memories[number - 1].opened)
+  if lies.is_empty() { return "You never lied." }
+  "You lied in round{if lies.size > 1 { "s" } else { "" }} {lies.map(lie => "{lie}").join(" and ")}."
+}
+
+// The screen's words in one line, so that it doesn't matter where they wrap.
+fn prose(screen: Str) -> Text { screen.replace("┃", " ").words().list().join(" ") }
+
+// Scrolls until the screen stops, and returns those of `phrases` that never came into view.
+fn never_seen(edit player: Guest, key: Str, phrases: [Text]) -> List<Text> {
+  var screens = List<Text>()
+  player.scroll(key, seen => screens.push(prose(seen.screen)))
+  phrases.filter(phrase => not screens.any(screen => screen.contains(phrase)))
+}
+
+test "the ledger is just as the guest remembers it" (pick: u8, lies: [Lie; 2], seed: Int) {
+  var player = Guest.new(creatures(), seed)
+  name = copy player.app.catalog.entries[pick % 100].name
+  memories = play(edit player, name, lies[..each(0..=2)])
+  player.press("\r\r")
+  ledger = player.screen.lines().filter(line => line.contains("You opened"))
+  expect ledger.map(line => prose(line)) == true_ledger(memories)
+  expect player.screen.contains(true_verdict(memories))
+  expect player.screen.contains("After {memories.size} rounds")
+}
+
+test "a lie that's off the screen can be reached by scrolling" {
+  var player = Guest.new(creatures(), size: (80, 16))
+  memories = play(edit player, "Otter", [Lie { round: 0, shift: 1 }, Lie { round: 5, shift: 2 }])
+  player.press("\r\r")
+  top = copy player.screen
+  expect top.contains("Round 1 ") and not top.contains("Round 6 ")
+
+  (forward, back) = each((down, up), (page_down, page_up))
+  expect never_seen(edit player, forward, true_ledger(memories)) == []
+  expect not player.screen.contains("Round 1 ") and player.screen.contains("rounds 1 and 6.")
+  expect never_seen(edit player, back, true_ledger(memories)) == [] and player.screen == top
+}
+
+test "every round can be reached on any terminal" (window: Window, lies: [Lie; 2], seed: Int) {
+  var player = Guest.new(creatures(), seed, (window.columns, window.rows))
+  memories = play(edit player, "Otter", lies)
+  player.press("\r\r")
+  expect never_seen(edit player, down, true_ledger(memories) + [true_verdict(memories)]) == []
+}
+
+test "the card has the entry's place in the catalog, its name and its note" {
+  (number, name, note) = each(
+    (1, "Aardvark", "Always first in line, and knows it."),
+    (2, "Alpaca", "Hums when it is thinking."),
+    (100, "Zebra", "Scans as a tin of peaches."),
+  )
+  var player = Guest.new(creatures())
+  _ = play(edit player, name, [])
+
+  // It's drawn alone, and then again above the ledger.
+  for _ in 0..2 {
+    player.press("\r")
+    expect ["╭ No. {number} ─", " {name} ", note].all(text => player.screen.contains(text))
+  }
+}
+
+test "a host's entries are numbered as they're shown, and not as they were listed" {
+  (number, name) = each((1, "Cider"), (2, "Cocoa"), (3, "Tea"))
+  var player = Guest.new(Catalog.from_list("Tea\n\nCider\ntea\nCocoa"))
+  _ = play(edit player, name, [])
+  player.press("\r")
+  expect player.screen.contains("╭ No. {number} ─") and player.screen.contains(" {name} ")
+}
