@@ -17,17 +17,32 @@ fn centered(width: Size, height: ui.Length, children: fn()) {
   })
 }
 
-pub fn card(entry: Entry, item: Size) {
+// The card by itself. It scrolls if it's too tall, since two names may differ only at their ends.
+pub fn whole_card(entry: Entry, item: Size) {
+  if cabinet.scroll_request("card") is some(rows) { ui.scroll_by("card", rows) }
   centered(card_width, :fit, () => {
-    ui.panel("No. {item + 1}", padding: (1, 0), border_style: look.brass, () => {
-      ui.label("")
-      ui.text(entry.name, style: look.brass, align: :center)
-      if not entry.note.is_empty() {
-        ui.text(entry.note, style: Style { italic: true }, align: :center)
-      }
+    ui.scroll("card", takes_focus: false, height: :fit, () => card(entry, item))
+  })
+}
 
-      ui.label("◯", style: look.muted, align: :center)  // the hole for the drawer's rod
-    })
+// The card above the ledger. She has read it by now, so it's cut short at half of the page.
+pub fn card_and_ledger(entry: Entry, game: Game, item: Size) {
+  ui.with_size((_, rows) => {
+    centered(card_width, :at_most(rows.ceil_div(2)), () => card(entry, item))
+    ui.label("")
+    ledger(game, item)
+  })
+}
+
+fn card(entry: Entry, item: Size) {
+  ui.panel("No. {item + 1}", padding: (1, 0), border_style: look.brass, () => {
+    ui.label("")
+    ui.text(entry.name, style: look.brass, align: :center)
+    if not entry.note.is_empty() {
+      ui.text(entry.note, style: Style { italic: true }, align: :center)
+    }
+
+    ui.label("◯", style: look.muted, align: :center)  // the hole for the drawer's rod
   })
 }
 
@@ -42,7 +57,7 @@ fn verdict(lies: [Int]) -> Text {
 }
 
 // Goes through the rounds, and shows which drawer she opened and which one held her choice.
-pub fn ledger(game: Game, item: Size) {
+fn ledger(game: Game, item: Size) {
   lies = game.lies(item)
   ui.text(
     verdict(lies),

@@ -109,3 +109,21 @@ test "a host's entries are numbered as they're shown, and not as they were liste
   player.press("\r")
   expect player.screen.contains("╭ No. {number} ─") and player.screen.contains(" {name} ")
 }
+
+// Two entries that differ only in their last word.
+fn long_twins(start: [Text]) -> Catalog {
+  Catalog.from_list("{start.join(" ")} Morning\n{start.join(" ")} Evening")
+}
+
+test "a long name can be read to its end, and leaves room for the ledger" {
+  (word_count, size) = each((20, (80, 14)), (20, (40, 16)), (150, (80, 24)), (150, (40, 16)))
+  start = List.filled_by(word_count, at => "word{at}x")
+  var player = Guest.new(long_twins(start), size: size)
+  memories = play(edit player, "Morning", [Lie { round: 1, shift: 1 }])
+  player.press("\r")
+  (forward, back) = each((down, up), (page_down, page_up))
+  expect never_seen(edit player, forward, start + ["Morning"]) == []
+  expect never_seen(edit player, back, start + ["Morning"]) == []
+  player.press("\r")
+  expect never_seen(edit player, down, true_ledger(memories) + [true_verdict(memories)]) == []
+}

@@ -177,13 +177,9 @@ fn revealing(edit app: App, game: Game, item: Size) {
     })
     :card => look.middle(() => {
       ui.text("You were thinking of", align: :center)
-      finale.card(entry, item)
+      finale.whole_card(entry, item)
     })
-    :lies => {
-      finale.card(entry, item)
-      ui.label("")
-      finale.ledger(game, item)
-    }
+    :lies => finale.card_and_ledger(entry, game, item)
   })
 
   if ui.is_pressed(:enter) { app.reveal_more() }
