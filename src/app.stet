@@ -2,7 +2,7 @@
 import random { Rng }
 import ./catalog { Catalog }
 import ./drawers { Deal, Drawer }
-import ./game { Allowance, Game }
+import ./game { Allowance, Game, Round }
 import ./search { Search }
 
 pub type Scene = choosing | playing(Frozen<Game>)
@@ -25,20 +25,36 @@ pub type App {
     :playing(game) => is_set_up(game, @catalog.entries.size, @allowance)
   }
   claim every game in @earlier { is_set_up(game, @catalog.entries.size, @allowance) }
+  claim if @scene is :playing(game) { led_to(@earlier, game) }
 
 spec fn is_set_up(game: Game, item_count: Int, allowance: Int) -> Bool {
   game.spare_lies.size == item_count and game.allowance == allowance
 }
 
+// Each earlier game has the answers before one of this game's rounds, and that round's drawers.
+spec fn led_to(earlier: [Frozen<Game>], game: Game) -> Bool {
+  earlier.size == game.rounds.size and every at, before in earlier {
+    before.rounds == game.rounds[..at] and before.stage == :asking(game.rounds[at].deal)
+  }
+}
+
 pub fn App.new(take catalog: Catalog, seed: i128) -> App {
+  claim result.scene is :choosing and result.allowance == 1
+
   App { catalog: Frozen.of(catalog), rng: random.new(seed) }
 }
 
 pub fn App.switch_allowance(edit self) {
+  claim (@allowance != old @allowance) == (@scene is :choosing)
+  claim @scene == old @scene
+
   if @scene is :choosing { @allowance = 3 - @allowance }
 }
 
 pub fn App.begin(edit self) {
+  claim @scene is :playing(game) and game.rounds.is_empty() and game.stage is :asking(_)
+  claim @allowance == old @allowance and @revealed is :nothing_yet and not @search.is_active()
+
   @scene = :playing(Frozen.of(Game.new(@catalog.entries.size, @allowance, edit @rng)))
   @earlier.clear()
   @revealed = :nothing_yet
@@ -46,6 +62,17 @@ pub fn App.begin(edit self) {
 }
 
 pub fn App.open(edit self, drawer: Drawer) {
+  // What goes on record is the drawer that she opened, among those that she was being asked about.
+  claim if old @scene is :playing(before) and before.stage is :asking(deal) {
+    @scene is :playing(after)
+      and after.rounds == before.rounds + [Round { deal, opened: drawer }]
+      and not @search.is_active()
+  } else {
+    @scene == old @scene
+  }
+
+  claim @allowance == old @allowance and @revealed == old @revealed
+
   :playing(game) = @scene else return
   if game.stage is not :asking(_) { return }
   @earlier.push(game)
@@ -62,6 +89,19 @@ pub fn App.can_take_back(self) -> Bool { not @earlier.is_empty() and @revealed i
 
 // Brings back the last round, with its drawers as they were.
 pub fn App.take_back(edit self) {
+  claim if old @scene is :playing(before)
+      and before.rounds.last() is some(last)
+      and @revealed is :nothing_yet {
+    @scene is :playing(after)
+      and after.rounds == before.rounds[..before.rounds.size - 1]
+      and after.stage == :asking(last.deal)
+      and not @search.is_active()
+  } else {
+    @scene == old @scene
+  }
+
+  claim @allowance == old @allowance and @revealed == old @revealed
+
   if @can_take_back() and @earlier.pop() is some(game) {
     @scene = :playing(game)
     @search = Search.new()
@@ -69,12 +109,18 @@ pub fn App.take_back(edit self) {
 }
 
 pub fn App.start_over(edit self) {
+  claim @scene is :choosing and @allowance == old @allowance and not @search.is_active()
+
   @earlier.clear()
   @scene = :choosing
   @search = Search.new()
 }
 
 pub fn App.reveal_more(edit self) {
+  // The card and the lies are about the same game.
+  claim if old @revealed is :lies { @scene is :choosing } else { @scene == old @scene }
+  claim @allowance == old @allowance
+
   match @revealed {
     :nothing_yet => @revealed = :card
     :card => @revealed = :lies

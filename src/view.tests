@@ -85,6 +85,33 @@ test "Tab switches the allowance, but not during a game" {
   expect guest.screen.contains("you may lie twice")
 }
 
+type WayOut = give_up | see_it_through | stump_it
+
+test "the allowance carries over to the next game" {
+  (keys, setting) = each(("", "once"), ("\t", "twice"), ("\t\t", "once"))
+  var guest = Guest.new(Catalog.from_list("tea\ncoffee"))
+  guest.press("{keys}\r")
+  match each(WayOut.all) {
+    :give_up => guest.press("1\x0e")
+    :see_it_through => {
+      _ = guest.answer_all("tea")
+      guest.press("\r\r\r")
+    }
+    :stump_it => {
+      while guest.drawers().find_where(words => words.is_empty()) is some(empty) {
+        guest.press("{empty + 1}")
+      }
+
+      expect guest.screen.contains("you lied more than {setting}")
+      guest.press("\r")
+    }
+  }
+
+  expect guest.screen.contains("(•) {setting}")
+  guest.press("\r")
+  expect guest.screen.contains("Round 1 · you may lie {setting} in all")
+}
+
 test "Ctrl-N gives up a game" {
   var guest = Guest.new(creatures())
   guest.press("\r12\x0e\r")
