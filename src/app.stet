@@ -138,3 +138,29 @@ pub fn App.listing(self, deal: Deal, drawer: Drawer) -> List<Size> {
 
 // Digits go on opening drawers during a search, unless she may need them to spell a name.
 pub fn App.is_typing_digits(self) -> Bool { @search.is_typing and @catalog.has_drawer_numbers }
+
+// All that can be done to an App, apart from searching.
+pub type Step = switch_allowance | begin | open(Drawer) | take_back | start_over | reveal_more
+
+fn App.after(take self, step: Step) -> App {
+  match step {
+    :switch_allowance => @switch_allowance()
+    :begin => @begin()
+    :open(drawer) => @open(drawer)
+    :take_back => @take_back()
+    :start_over => @start_over()
+    :reveal_more => @reveal_more()
+  }
+
+  self
+}
+
+// Had she searched for something else, each step would leave the same game, drawers and name. This
+// is here to be proved, and nothing calls it.
+pub fn search_is_never_read(app: App, other_search: Search, step: Step) -> ProofOnly<Bool> {
+  claim result
+
+  one = app.after(step)
+  other = App { ..app, search: other_search }.after(step)
+  proof_only(identical(one, App { ..other, search: one.search }))
+}
