@@ -12,6 +12,8 @@ pub type Catalog {
   pub readonly has_drawer_numbers: Bool,  // whether a name contains the key that opens a drawer
   search_keys: List<Text>,
 } where entries.size >= 2 and search_keys.size == entries.size
+  claim every item, entry in @entries { @search_keys[item] == search_key(entry.name) }
+  claim every entry in @entries { unicode.display_width(entry.name) <= @widest_name }
 
 pub type ListError = too_short | control_character(line: Int)
 
@@ -90,10 +92,22 @@ pub fn Catalog.from_list(text: Str) -> Catalog {
 pub fn Catalog.search(self, items: [Size], query: Str) -> List<Size> {
   claim every item in result { items.has(item) }
   claim if query.is_empty() { result == items }
+  claim if not query.is_empty() {
+    result == items.filter(item => search_key(@entries[item].name).contains(search_key(query)))
+  }
+
+  // A search for a name never hides it.
+  claim every item in items {
+    if @entries.get(item) is some(entry) and entry.name == query { result.has(item) }
+  }
 
   if query.is_empty() { return items }
   wanted = search_key(query)
   items.filter(item => @search_keys[item].contains(wanted))
 }
 
-pub fn Catalog.all_items(self) -> List<Size> { List.filled_by(@entries.size, item => Size(item)) }
+pub fn Catalog.all_items(self) -> List<Size> {
+  claim result == range_list(0, @entries.size)
+
+  List.filled_by(@entries.size, item => Size(item))
+}
