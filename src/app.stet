@@ -54,6 +54,8 @@ pub fn App.switch_allowance(edit self) {
 pub fn App.begin(edit self) {
   claim @scene is :playing(game) and game.rounds.is_empty() and game.stage is :asking(_)
   claim @allowance == old @allowance and @revealed is :nothing_yet and not @search.is_active()
+  claim terminates
+  claim never panics
 
   @scene = :playing(Frozen.of(Game.new(@catalog.entries.size, @allowance, edit @rng)))
   @earlier.clear()
@@ -72,6 +74,10 @@ pub fn App.open(edit self, drawer: Drawer) {
   }
 
   claim @allowance == old @allowance and @revealed == old @revealed
+
+  // A panic would undo her answer, and leave her in the same round for ever.
+  claim terminates
+  claim never panics
 
   :playing(game) = @scene else return
   if game.stage is not :asking(_) { return }

@@ -11,11 +11,18 @@ pub type SpareLies = Int where it <= 2
 
 const drawer_count = 4
 
+// The longest list that Stet allows needs no more rounds than this, so the counts can't overflow.
+const max_rounds = 31
+const max_stories = 4279  // for one item, with two lies to spare in that many rounds
+
+type Rounds = Int where 0 <= it <= max_rounds
+type Stories = Int where 0 <= it <= max_stories
+
 // A drawer that's being filled. `weight` is the sum of its items' stakes.
 data Pile { room: Int, size: Int = 0, weight: Int = 0 }
 
 // Counts the ways to answer so many rounds with exactly so many lies.
-fn stories_with(lies: SpareLies, rounds: Size) -> Size {
+fn stories_with(lies: SpareLies, rounds: Rounds) -> Stories {
   wrong_drawers = drawer_count - 1
   match lies {
     0 => 1
@@ -26,16 +33,19 @@ fn stories_with(lies: SpareLies, rounds: Size) -> Size {
 }
 
 // Counts the ways to answer so many rounds with at most so many lies.
-fn stories_within(spare: SpareLies, rounds: Size) -> Int {
+fn stories_within(spare: SpareLies, rounds: Rounds) -> Stories {
   var stories = 0
   for lies in 0..=spare { stories += stories_with(lies, rounds) }
   stories
 }
 
 // Returns how many rounds after this one it takes, at best, to give each story its own answers.
-fn rounds_after_this(spare_lies: [SpareLies]) -> Size {
-  var later: Size = 0
+fn rounds_after_this(spare_lies: [SpareLies]) -> Rounds {
+  var later = 0
   while spare_lies.sum(spare => stories_within(spare, later + 1)) > drawer_count.pow(later + 1) {
+    invariant 0 <= later < max_rounds
+    decreases max_rounds - later
+
     later += 1
   }
 
@@ -60,13 +70,17 @@ fn likeliest_first(spare_lies: [SpareLies], edit rng: Rng) -> List<Size> {
 
 // Puts each stake in turn on the lightest pile that has room, and returns where each one went. The
 // piles end up the same size, give or take one.
-fn share_out(stakes: [Size]) -> List<Size> {
+fn share_out(stakes: [Stories]) -> List<Size> {
   claim result.size == stakes.size and every place in result { place < drawer_count }
   claim if stakes.size >= 2 { result[0] != result[1] }
 
   var piles = List.filled_by(drawer_count, at => Pile { room: (stakes.size + 3 - at) / 4 })
   var places = List<Size>()
   for at, stake in stakes {
+    invariant every pile in piles {
+      0 <= pile.size <= at and 0 <= pile.weight <= at * max_stories
+    }
+
     invariant if at < 2 {
       every other in at..drawer_count {
         piles[other] == Pile { room: (stakes.size + 3 - other) / 4 }
