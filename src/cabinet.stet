@@ -12,17 +12,43 @@ pub data Front { id: Text, label: Text, style: Style, items: List<Size> }
 data Grid { columns: Size, rows: Size, cell_width: Size, reads_down: Bool }
 
 fn Grid.new(count: Size, widest_name: Size, width: Size, height: Size) -> Grid {
+  claim result.columns * result.rows >= count
+  claim every position in 0..count { 0 <= result.row_of(position) < result.rows }
+  claim result.columns == 1 or result.cell_width > widest_name
+  claim result.columns * result.cell_width <= width + 1
+
   most_columns = max((width + 1) / (widest_name + 1), 1)
   reads_down = count <= most_columns * height
   columns = if reads_down and count > 0 { count.ceil_div(height) } else { most_columns }
   Grid { columns, rows: count.ceil_div(columns), cell_width: (width + 1) / columns, reads_down }
 }
 
+spec fn Grid.row_of(self, position: Int) -> Int {
+  if @reads_down { position % max(@rows, 1) } else { position / max(@columns, 1) }
+}
+
+spec fn Grid.column_of(self, position: Int) -> Int {
+  if @reads_down { position / max(@rows, 1) } else { position % max(@columns, 1) }
+}
+
 // Returns the positions, among `count` names, of those in this row.
 fn Grid.positions(self, row: Size, count: Size) -> List<Int> {
+  claim every position in result { 0 <= position < count }
+  claim if row < @rows and count <= @columns * @rows {
+    every position in 0..count { result.has(position) == (@row_of(position) == row) }
+  }
+
   cells = List.filled_by(@columns, column => {
     if @reads_down { column * @rows + row } else { row * @columns + column }
   })
+
+  prove if row < @rows and count <= @columns * @rows {
+    every position in 0..count {
+      if @row_of(position) == row {
+        0 <= @column_of(position) < @columns and cells[@column_of(position)] == position
+      }
+    }
+  }
 
   cells.filter(position => position < count)
 }

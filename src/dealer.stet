@@ -7,7 +7,7 @@ import random { Rng }
 import ./drawers { Deal, Drawer }
 
 // How many more lies a guest who chose an item could tell. It's negative once that's ruled out.
-pub type SpareLies = Int where it <= 2
+pub type SpareLies = Int where Int.min_value() < it <= 2
 
 const drawer_count = 4
 
@@ -73,13 +73,19 @@ fn likeliest_first(spare_lies: [SpareLies], edit rng: Rng) -> List<Size> {
 fn share_out(stakes: [Stories]) -> List<Size> {
   claim result.size == stakes.size and every place in result { place < drawer_count }
   claim if stakes.size >= 2 { result[0] != result[1] }
+  claim every pile in 0..drawer_count { result.count_of(pile) == (stakes.size + 3 - pile) / 4 }
 
   var piles = List.filled_by(drawer_count, at => Pile { room: (stakes.size + 3 - at) / 4 })
   var places = List<Size>()
   for at, stake in stakes {
-    invariant every pile in piles {
-      0 <= pile.size <= at and 0 <= pile.weight <= at * max_stories
+    invariant piles.size == drawer_count and every place, pile in piles {
+      pile.size == places.count_of(place)
+        and pile.size <= pile.room
+        and pile.room == (stakes.size + 3 - place) / 4
+        and 0 <= pile.weight <= at * max_stories
     }
+
+    invariant piles[0].size + piles[1].size + piles[2].size + piles[3].size == at
 
     invariant if at < 2 {
       every other in at..drawer_count {
@@ -118,9 +124,17 @@ pub spec fn splits(filled: Deal, spare_lies: [Int]) -> Bool {
   }
 }
 
+// Which pile ends up in a drawer, once they've all been moved on by `turn`.
+spec fn pile_in(drawer: Drawer, turn: Int) -> Int {
+  (Int(drawer) + drawer_count - turn) % drawer_count
+}
+
 pub fn deal(spare_lies: [SpareLies], edit rng: Rng) -> Deal {
   claim result.drawer_of.size == spare_lies.size
   claim if has_rivals(spare_lies) { splits(result, spare_lies) }
+  claim every drawer: Drawer {
+    spare_lies.size / 4 <= result.drawer_of.count_of(drawer) <= (spare_lies.size + 3) / 4
+  }
 
   // An item's stake is the stories that it loses if another drawer is opened, which are those that
   // need every lie that it has to spare.
@@ -132,7 +146,35 @@ pub fn deal(spare_lies: [SpareLies], edit rng: Rng) -> Deal {
   turn = rng.below(drawer_count)
   var drawer_of = List.filled(spare_lies.size, Drawer.first)
   for at, item in items {
+    invariant if at >= 1 {
+      Int(drawer_of[items[0]]) == (places[0] + turn) % drawer_count
+    }
+
+    invariant if at >= 2 {
+      Int(drawer_of[items[1]]) == (places[1] + turn) % drawer_count
+    }
+
+    invariant every waiting in at..items.size { drawer_of[items[waiting]] is :first }
+    invariant every drawer: Drawer {
+      drawer_of.count_of(drawer)
+        == places[..at].count_of(pile_in(drawer, turn))
+          + if drawer is :first { items.size - at } else { 0 }
+    }
+
     drawer_of[item] = Drawer.all[(places[at] + turn) % drawer_count]
+  }
+
+  prove if has_rivals(spare_lies) {
+    spare_lies[items[0]] >= 0
+      and spare_lies[items[1]] >= 0
+      and drawer_of[items[0]] != drawer_of[items[1]]
+  }
+
+  prove places[..items.size] == places
+  prove every drawer: Drawer {
+    drawer_of.count_of(drawer) == (items.size + 3 - pile_in(drawer, turn)) / 4
+  } by {
+    cases pile_in(drawer, turn)
   }
 
   Deal { drawer_of }

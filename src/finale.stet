@@ -74,6 +74,20 @@ fn ledger(game: Game, item: Size) {
 }
 
 fn ledger_line(number: Int, round: Round, item: Size) -> List<Run> {
+  // There's the round's number, a mark for each drawer, and then a sentence.
+  claim result.size == 6 and every at, drawer in Drawer.all {
+    result[1 + at].text
+      == if round.deal.contents(drawer).has(item) {
+        "[●]"
+      } else if drawer == round.opened {
+        "[✗]"
+      } else {
+        "[ ]"
+      }
+  }
+
+  claim (result[5].style == accusing) == not round.deal.contents(round.opened).has(item)
+
   holder = round.deal.drawer_of[item]
   var runs: List<Run> = [Run { text: "Round {number}".pad_end(9) }]
   for drawer in Drawer.all {

@@ -105,9 +105,7 @@ pub fn Game.lies(self, item: Size) -> List<Int> {
 
 // Returns whether the guest must have lied by now, whatever she chose.
 pub fn Game.has_caught_a_lie(self) -> Bool {
-  claim if result {
-    every item in 0..@spare_lies.size { lies_told(@rounds, item) > 0 }
-  }
+  claim result == every item in 0..@spare_lies.size { lies_told(@rounds, item) > 0 }
 
   @spare_lies.all(spare => spare < @allowance)
 }
