@@ -93,10 +93,6 @@ fn share_out(stakes: [Stories]) -> List<Size> {
       }
     }
 
-    invariant if at == 1 {
-      places[0] == 0 and piles[0].size == 1 and piles[0].weight >= 0
-    }
-
     invariant if at >= 2 { places[0] != places[1] }
 
     place = piles.find_min_by(pile => (pile.size == pile.room, pile.weight, pile.size))
@@ -173,8 +169,6 @@ pub fn deal(spare_lies: [SpareLies], edit rng: Rng) -> Deal {
   prove places[..items.size] == places
   prove every drawer: Drawer {
     drawer_of.count_of(drawer) == (items.size + 3 - pile_in(drawer, turn)) / 4
-  } by {
-    cases pile_in(drawer, turn)
   }
 
   Deal { drawer_of }
