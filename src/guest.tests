@@ -52,6 +52,12 @@ pub fn Guest.drawers(self) -> List<List<Text>> {
   drawers
 }
 
+// Returns what's written on each drawer's plate, in the same order.
+pub fn Guest.plates(self) -> List<Text> {
+  tops = @screen.lines().flat_map(line => line.split_text("╭").list()[1..].map(top => Text(top)))
+  tops.map(top => Text(top.replace("─", "").trim_suffix("╮").trim()))
+}
+
 // Presses a key until the screen stops changing, and calls `look` on each screen on the way.
 pub fn Guest.scroll(edit self, key: Str, look: fn(Guest)) {
   loop {
@@ -72,11 +78,12 @@ pub fn Guest.rummage(edit self, key: Str) -> List<List<Text>> {
   seen.map(words => words.keys().sorted())
 }
 
-// Returns the number of the drawer that she sees this name in.
+// Returns the number on the drawer that she sees this name in.
 pub fn Guest.find(self, name: Str) -> Int {
   drawers = @drawers()
   expect drawers.sum(words => words.count(word => word == name)) == 1
-  1 + (drawers.find_where(words => words.has(name)) else panic("it was just counted"))
+  at = drawers.find_where(words => words.has(name)) else panic("it was just counted")
+  @plates()[at].cut(' ').0.to_int() else panic("the drawer has no number")
 }
 
 // Answers until the questions stop, and lies in these rounds. Returns how many rounds there were.

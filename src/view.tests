@@ -18,6 +18,7 @@ test "each round shows every creature once" (answers: [Drawer; 5], seed: Int) {
   var guest = Guest.new(creatures(), seed)
   guest.press("\t\r")
   for answer in answers {
+    expect guest.plates() == ["1", "2", "3", "4"]
     expect guest.drawers().map(words => words.size) == [25, 25, 25, 25]
     expect guest.drawers().flat_map(words => words).sorted() == creature_names()
     guest.press("{answer.number}")
