@@ -83,3 +83,20 @@ test "an arrow moves all the drawers by a row, and a page by all but one of thei
   guest.press("{forward}{back}")
   expect guest.drawers() == moved
 }
+
+test "names in wide letters all fit, and line up" {
+  names = List.filled_by(40, at => "x{"茶".repeat(at % 4)}{at}")
+  var guest = Guest.new(Catalog.from_list(names.join("\n")))
+  guest.press("\r")
+  expect guest.rummage(down).flat_map(words => words).sorted() == names.sorted()
+
+  // Each of the four drawers has two columns, and they're stacked in pairs.
+  var starts = Set<Int>()
+  for line in guest.screen.lines().filter(line => line.starts_with("│")) {
+    for at, byte in line.bytes {
+      if byte == 'x' { _ = starts.add(unicode.display_width(line[..at])) }
+    }
+  }
+
+  expect starts.size == 4
+}

@@ -166,10 +166,28 @@ test "in a list with digits, they're typed until Enter" {
   expect guest.screen.contains("Round 2 ·")
 }
 
+test "one name with any drawer's number is enough for digits to be typed" {
+  name = "Apollo {each(1..=4)}"
+  var guest = Guest.new(Catalog.from_list("Gemini\n{name}"))
+  guest.press("\r")
+  expect guest.screen.contains("1-4 open a drawer") and guest.screen.contains("/ search")
+  guest.press(name)
+  expect guest.screen.contains("Round 1 ·") and guest.screen.contains("Search: {name}")
+  expect guest.screen.contains("Enter stop typing") and guest.screen.contains("Esc show all")
+}
+
 test "a search after scrolling starts from the top" {
   var guest = Guest.new(numbers(2000))  // The matches don't all fit, either.
   guest.press("{page_down}{page_down}/1")
   expect guest.drawers()[0][..3] == ["1", "10", "11"]
+}
+
+test "so does each drawer, after a search or an answer" {
+  keys = each("/1", "1")
+  var scrolled = Guest.new(numbers(2000)), still = Guest.new(numbers(2000))
+  for key in ["\r", page_down, keys] { scrolled.press(key) }
+  for key in ["\r", keys] { still.press(key) }
+  expect scrolled.screen == still.screen
 }
 
 test "searching has no effect on the game" (answers: [Drawer; 6], pick: u8, seed: Int) {
