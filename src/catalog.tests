@@ -9,6 +9,7 @@ test "entries are sorted by their letters and by the value of their numbers" {
   expect names("pear\nZest\nÉclair\nfig") == ["Éclair", "fig", "pear", "Zest"]
   expect names("Apollo 11\n100\nApollo 9\n20\n3") == ["3", "20", "100", "Apollo 9", "Apollo 11"]
   expect names("10\n9\n007\n0") == ["0", "007", "9", "10"]
+  expect names("1000000000\n999999999") == ["999999999", "1000000000"]
 }
 
 test "blank lines, spare blanks and a byte-order mark are dropped" {
@@ -20,6 +21,24 @@ test "entries that read the same are one entry" {
   expect names("Café noir\ntea\n{twin}") == ["Café noir", "tea"]
 }
 
+// Each has two spellings, which are one entry.
+const spellings = [["fig", "FIG"], ["rosé", "Rose\u{301}"], ["rose", " rose"], ["7 up", "7\tUp"]]
+
+test "no entry is lost or made up, and the first spelling is kept" (lines: List<(u8, Bool)>) {
+  var listed = List<Text>(), firsts = Map<Int, Text>()
+  for (pick, is_other) in lines {
+    spelling = spellings[pick % 4][Int(is_other)]
+    listed.push(spelling)
+    _ = firsts.get_or_insert(pick % 4, spelling.trim().replace("\t", " "))
+  }
+
+  if firsts.size < 2 {
+    expect names(listed.join("\n")) fails :too_short
+  } else {
+    expect names(listed.join("\n")).sorted() == firsts.values().sorted()
+  }
+}
+
 test "an accent makes a different entry" { expect names("rose\nrosé") == ["rose", "rosé"] }
 
 test "a list that offers no choice is refused" {
@@ -28,6 +47,8 @@ test "a list that offers no choice is refused" {
 
 test "a control character is refused" {
   expect names("fig\n\npe\x1b[2Jar") fails :control_character(3)
+  control = each('\u{0}', '\u{1b}', '\u{7f}', '\u{80}', '\u{9f}', '\u{1f}')
+  expect names("fig\npe{control}ar") fails :control_character(2)
 }
 
 test "a search ignores case and accents, and looks anywhere in a name" {

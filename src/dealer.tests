@@ -34,3 +34,10 @@ test "the last four items that are possible get a drawer each" (seed: Int) {
 test "the likeliest item doesn't keep to one drawer" {
   expect Set.of(List.filled_by(40, seed => dealt([2, 0, 0, 0], seed).drawer_of[0])).size == 4
 }
+
+test "items that are alike don't keep the same company" {
+  deals = List.filled_by(40, seed => dealt(List.filled(8, SpareLies(1)), seed).drawer_of)
+  for other in 1..8 {
+    expect deals.any(drawer_of => drawer_of[other] == drawer_of[0])
+  }
+}

@@ -73,3 +73,29 @@ test "a missing list is reported" {
   Env.arguments = ["drinks.txt"]
   expect main() == 1 and Log.lines.any(line => line.contains("no such file"))
 }
+
+test "a wrong command line is refused" {
+  Env.arguments = ["one.txt", "two.txt"]
+  expect main() == 2 and Stdout.out.is_empty()
+}
+
+test "a key that comes straight after Esc isn't lost" {
+  run_as_written()
+  Stdin.after(1s, "\rotter\x1b1")
+  Stdin.after(2s, "\x11")
+  expect main() == 0 and last_screen().contains("Round 2 ·")
+}
+
+test "each run fills the drawers differently" {
+  run_as_written()
+  var screens = Set<Text>()
+  for _ in 0..2 {
+    Stdout.out.clear()
+    Stdin.after(1s, "\r")
+    Stdin.after(2s, "\x11")
+    expect main() == 0 and last_screen().contains("Round 1 ·")
+    _ = screens.add(last_screen())
+  }
+
+  expect screens.size == 2
+}
