@@ -24,6 +24,7 @@
 - A list is refused, with exit code 1, if it can't be read, isn't UTF-8, has a control character
   other than white space, or has fewer than two different entries.
 - Entries are shown in alphabetical order, with whole numbers by their value. A long one wraps.
+- A card that's taller than the screen scrolls. Above the ledger, it's cut short at half the page.
 - A search matches any part of a name, ignoring case and accents. It's cleared at each answer.
 - Between rounds, the Catalog says that she has lied only if that's so whatever she chose.
 - The allowance carries over to the next game. Nothing is saved.

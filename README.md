@@ -35,20 +35,36 @@ src/dealer.stet fills the drawers, and src/view.stet has the screens and keys.
 ## What's proved
 For a list of any length, and any answers:
 - If the guest keeps to her allowance, the game can end only by naming her choice.
-- Each round puts every item in exactly one drawer. With no search, a drawer's listing is all of
-  its items, and a search never adds one from another drawer.
+- Each round puts every item in exactly one drawer, and the drawers are equally full, give or take
+  one. With no search, a drawer's listing is all of its items, and the grid that lays them out has
+  exactly one row for each.
 - An item is ruled out exactly when the answers would hold too many lies about it.
 - The rounds that are picked out as lies are exactly those in which the drawer that she opened
-  didn't hold the named item.
+  didn't hold the named item. A line of the ledger has its ● on the drawer that held it, and a ✗
+  only on another that she opened.
 - Every answer counts as a lie against some item that's still possible, so the rounds can't go on
-  for ever.
+  for ever. Starting a game and working out the next round can't hang or crash, unless memory runs
+  out.
+- An answer is recorded as it was given. Taking it back removes just that answer, and brings back
+  that round's drawers. The allowance can't change during a game, and carries over to the next.
+- What she has searched for makes no difference to starting a game, answering, taking an answer
+  back or the ending.
+- A search finds exactly the drawer's names that contain it, once case and accents are removed from
+  both, so typing a name in full never hides it. Removing case and accents is only tested.
+
+The proofs stop short of the terminal: they cover what's worked out, and not which key asks for it
+or how it's drawn. They take the claims of Stet's libraries on trust.
 
 ## What's only tested
-- The screens and keys: that the listings, the card and the lies are drawn as they were worked out,
-  that a key opens its own drawer, and taking an answer back. A simulated guest plays by reading
-  the screen.
-- That a search finds what it should, and has no effect on the game.
-- Reading a host's list.
-- The numbers of rounds above, and that the drawers are equally full.
-- That it doesn't crash. Indexes and arithmetic are checked as it runs, and a script plays a whole
-  game with a million entries.
+- The keys and screens. A simulated guest plays by reading the screen, and whole evenings are
+  compared with a plain model of the rules. That covers the drawers' numbers, the card's name and
+  number, the ledger's words, when the Catalog accuses her between rounds, and that the keys of a
+  search don't disturb the game.
+- That scrolling reaches all of every entry, the whole name on the card and every round of the
+  ledger. That's tried on terminals from 40 by 16 up. A much smaller one has no room for entries.
+- Reading a host's list, and its order.
+- The numbers of rounds above, and that the drawers differ from game to game.
+- That reading a list, searching and drawing don't crash. Their indexes and arithmetic are checked
+  as the program runs, and a script plays a whole game with a million entries.
+
+Nothing checks the colors.
