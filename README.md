@@ -49,8 +49,9 @@ For a list of any length, and any answers:
   that round's drawers. The allowance can't change during a game, and carries over to the next.
 - What she has searched for makes no difference to starting a game, answering, taking an answer
   back or the ending.
-- A search finds exactly the drawer's names that contain it, once case and accents are removed from
-  both, so typing a name in full never hides it. Removing case and accents is only tested.
+- A search finds exactly those of a drawer's names that contain it, once both are evened out for
+  case, accents and spacing, so typing a name in full never hides it. Evening them out is only
+  tested.
 
 The proofs stop short of the terminal: they cover what's worked out, and not which key asks for it
 or how it's drawn. They take the claims of Stet's libraries on trust.

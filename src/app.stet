@@ -138,6 +138,7 @@ pub fn App.reveal_more(edit self) {
 pub fn App.listing(self, deal: Deal, drawer: Drawer) -> List<Size> {
   claim every item in result { deal.contents(drawer).has(item) }
   claim if @search.query.is_empty() { result == deal.contents(drawer) }
+  claim result == @catalog.search(deal.contents(drawer), @search.query)
   claim every item in deal.contents(drawer) {
     if @catalog.entries.get(item) is some(entry) and entry.name == @search.query {
       result.has(item)
