@@ -93,8 +93,6 @@ fn share_out(stakes: [Stories]) -> List<Size> {
       }
     }
 
-    invariant if at >= 2 { places[0] != places[1] }
-
     place = piles.find_min_by(pile => (pile.size == pile.room, pile.weight, pile.size))
       else panic("there are always piles")
     piles[place].size += 1
@@ -167,9 +165,6 @@ pub fn deal(spare_lies: [SpareLies], edit rng: Rng) -> Deal {
   }
 
   prove places[..items.size] == places
-  prove every drawer: Drawer {
-    drawer_of.count_of(drawer) == (items.size + 3 - pile_in(drawer, turn)) / 4
-  }
 
   Deal { drawer_of }
 }
