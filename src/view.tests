@@ -268,3 +268,17 @@ test "no keys break a screen of any size" (keys: List<Keystroke>, columns: u8, r
     })
   }
 }
+
+test "a terminal with no room for the drawers says so, and the game waits" {
+  var guest = Guest.new(creatures())
+  guest.press("\r")
+  first_round = copy guest.screen
+  guest.session.resize((80, 10))
+  guest.press("")
+  expect guest.screen.contains("Too small")
+
+  guest.press("1")
+  guest.session.resize((80, 24))
+  guest.press("")
+  expect guest.screen == first_round
+}
