@@ -86,6 +86,53 @@ test "every round can be reached on any terminal" (window: Window, lies: [Lie; 2
   expect never_seen(edit player, down, true_ledger(memories) + [true_verdict(memories)]) == []
 }
 
+// She looks through every drawer in every round, lies twice, and reads the card and the ledger.
+fn expect_playable(columns: Int, rows: Int, seed: Int) {
+  var player = Guest.new(creatures(), seed, (columns, rows)), memories = List<Memory>()
+  names = player.app.catalog.entries.map(entry => entry.name)
+  expect player.rummage(page_down) == [names]
+
+  player.press("\t\r")
+  while player.screen.contains("Open the drawer") {
+    drawers = player.rummage(page_down)
+    expect drawers.flat_map(words => words).sorted() == names
+
+    // The count of matches mustn't push a drawer's number off its plate.
+    player.press("e")
+    expect player.plates().map(plate => Text(plate.cut(' ').0)) == ["1", "2", "3", "4"]
+
+    holder = 1 + (drawers.find_where(words => words.has("Otter")) else panic("they're all there"))
+    opened = if memories.size < 2 { holder % 4 + 1 } else { holder }
+    player.press("{opened}")
+    memories.push(Memory { holder, opened })
+  }
+
+  player.press("\r")
+  expect never_seen(edit player, down, ["Otter"]) == []
+  player.press("\r")
+  expect never_seen(edit player, down, true_ledger(memories) + [true_verdict(memories)]) == []
+}
+
+fn says_too_small(columns: Int, rows: Int) -> Bool {
+  prose(Guest.new(creatures(), size: (columns, rows)).screen).contains("Too small")
+}
+
+test "the shortest terminal that it accepts, at each width, has room for a whole game" {
+  columns = each(12..=81)
+  for rows in 1..=40 {
+    if not says_too_small(columns, rows) { return expect_playable(columns, rows, columns) }
+  }
+}
+
+test "any terminal has room for a whole game, or says that it's too small" (
+  width: u8,
+  height: u8,
+  seed: Int,
+) {
+  (columns, rows) = (12 + Int(width) / 2, 1 + Int(height) / 6)
+  if not says_too_small(columns, rows) { expect_playable(columns, rows, seed) }
+}
+
 test "the card has the entry's place in the catalog, its name and its note" {
   (number, name, note) = each(
     (1, "Aardvark", "Always first in line, and knows it."),
