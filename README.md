@@ -62,7 +62,8 @@ or how it's drawn. They take the claims of Stet's libraries on trust.
   number, the ledger's words, when the Catalog accuses her between rounds, and that the keys of a
   search don't disturb the game.
 - That scrolling reaches all of every entry, the whole name on the card and every round of the
-  ledger. That's tried on terminals from 40 by 16 up. A much smaller one has no room for entries.
+  ledger, on terminals from 40 by 16 up. With the creatures, that a terminal of any size either has
+  room for a whole game or says that it's too small.
 - Reading a host's list, and its order.
 - The numbers of rounds above, and that the drawers differ from game to game.
 - That reading a list, searching and drawing don't crash. Their indexes and arithmetic are checked

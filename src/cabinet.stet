@@ -102,7 +102,10 @@ fn drawer(catalog: Catalog, front: Front) {
 fn edge(left: Str, middle: Run, right: Str, style: Style) {
   ui.canvas(height: :fixed(1), (edit frame) => {
     frame.put(0, 0, "{left}{"─".repeat(max(frame.columns - 2, 0))}{right}", style)
-    frame.put((frame.columns - tui.display_width(middle.text)) / 2, 0, middle.text, middle.style)
+
+    // A label that's too long keeps its start, which has the drawer's number.
+    column = max((frame.columns - tui.display_width(middle.text)) / 2, 1)
+    frame.put(column, 0, middle.text, middle.style)
   })
 }
 

@@ -11,6 +11,17 @@ pub const strong = Style { bold: true }
 const max_columns = 120
 const max_rows = 36
 
+// Whether each drawer gets a row of names, and the ledger a whole round. A narrow terminal needs
+// more rows, since its sentences wrap.
+pub fn has_room(columns: Size, rows: Size) -> Bool {
+  match columns {
+    0..=23 => false
+    24..=39 => rows >= 20
+    40..=79 => rows >= 14
+    else => rows >= 11
+  }
+}
+
 pub table drawer_style(drawer: Drawer) -> Style {
   :first  => Style { color: :cyan }
   :second => Style { color: :green }

@@ -12,6 +12,18 @@ import ./look { Hint }
 // This runs again after every key or timer, so the state changes only inside a handler.
 pub fn show(edit app: App) {
   if ui.is_pressed(:char('q'), mods: :ctrl) { ui.quit() }
+
+  // The game waits while it can't be seen, since an answer would be a guess.
+  ui.with_size((columns, rows) => {
+    if look.has_room(columns, rows) {
+      scene(edit app)
+    } else {
+      ui.text("Too small. Make the terminal larger, or press ^Q to quit.")
+    }
+  })
+}
+
+fn scene(edit app: App) {
   if ui.is_pressed(:char('n'), mods: :ctrl) { app.start_over() }
   if ui.is_pressed(:left) { app.take_back() }
 
