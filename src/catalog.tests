@@ -60,6 +60,13 @@ test "a search ignores case and accents, and looks anywhere in a name" {
   expect found(list, "clams") == []
 }
 
+// A Mac can list its files with each syllable in pieces, while a keyboard sends it whole.
+test "a name in pieces is found by typing it" {
+  (listed, typed) =
+    each(("\u{1100}\u{1169}\u{11b7}", "곰"), ("\u{30cf}\u{309a}\u{30f3}\u{30bf}\u{3099}", "パンダ"))
+  expect found("fig\n{listed}", typed) == [listed]
+}
+
 test "every entry is found by its own name" (extra: Text) {
   catalog = Catalog.new([Entry { name: "a" }, Entry { name: "b" }, Entry { name: extra }])
   for item, entry in catalog.entries { expect catalog.search([item], entry.name) == [item] }
