@@ -50,6 +50,9 @@ fn sort_key(name: Str) -> Text {
   key.utf8_lossy()
 }
 
+// Two spellings with the same key are the same name.
+fn entry_key(name: Str) -> Text { unicode.name_key(visible_form(name)) }
+
 fn search_key(text: Str) -> Text { text_search.fold(visible_form(text)) }
 
 // Keeps only the first of any entries that read the same, since a guest couldn't tell which of them
@@ -57,7 +60,7 @@ fn search_key(text: Str) -> Text { text_search.fold(visible_form(text)) }
 pub fn Catalog.new(take listed: List<Entry>) -> Catalog {
   var entries = List<Entry>(), seen = Set<Text>()
   for entry in take listed {
-    key = unicode.name_key(visible_form(entry.name))
+    key = entry_key(entry.name)
     if not key.is_empty() and seen.add(key) { entries.push(entry) }
   }
 
@@ -96,9 +99,11 @@ pub fn Catalog.search(self, items: [Size], query: Str) -> List<Size> {
     result == items.filter(item => search_key(@entries[item].name).contains(search_key(query)))
   }
 
-  // A search for a name never hides it.
+  // A search for a name never hides it, however it's spelled.
   claim every item in items {
-    if @entries.get(item) is some(entry) and entry.name == query { result.has(item) }
+    if @entries.get(item) is some(entry) and entry_key(entry.name) == entry_key(query) {
+      result.has(item)
+    }
   }
 
   if query.is_empty() { return items }
