@@ -50,8 +50,8 @@ For a list of any length, and any answers:
 - What she has searched for makes no difference to starting a game, answering, taking an answer
   back or the ending.
 - A search finds exactly those of a drawer's names that contain it, once both are evened out for
-  case, accents and spacing, so typing a name in full never hides it. Evening them out is only
-  tested.
+  case, accents and spacing. Searching for a whole name never hides it, in any spelling that the
+  list would count as the same entry. Evening them out is only tested.
 
 The proofs stop short of the terminal: they cover what's worked out, and not which key asks for it
 or how it's drawn. They take the claims of Stet's libraries on trust.

@@ -53,7 +53,8 @@ fn sort_key(name: Str) -> Text {
 // Two spellings with the same key are the same name.
 fn entry_key(name: Str) -> Text { unicode.name_key(visible_form(name)) }
 
-fn search_key(text: Str) -> Text { text_search.fold(visible_form(text)) }
+// This ignores accents as well.
+fn search_key(text: Str) -> Text { text_search.fold(entry_key(text)) }
 
 // Keeps only the first of any entries that read the same, since a guest couldn't tell which of them
 // was hers.
@@ -108,6 +109,10 @@ pub fn Catalog.search(self, items: [Size], query: Str) -> List<Size> {
 
   if query.is_empty() { return items }
   wanted = search_key(query)
+  prove every item, entry in @entries {
+    if entry_key(entry.name) == entry_key(query) { @search_keys[item] == wanted }
+  }
+
   items.filter(item => @search_keys[item].contains(wanted))
 }
 
