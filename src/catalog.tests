@@ -21,6 +21,11 @@ test "entries that read the same are one entry" {
   expect names("Café noir\ntea\n{twin}") == ["Café noir", "tea"]
 }
 
+test "a character that isn't drawn makes no new entry" {
+  ghost = each("\u{301}tea", "te\u{fff9}a", "tea\u{2800}", "\u{301}", "\u{2800}")
+  expect names("fig\ntea\n{ghost}") == ["fig", "tea"]
+}
+
 // Each has two spellings, which are one entry.
 const spellings = [["fig", "FIG"], ["rosé", "Rose\u{301}"], ["rose", " rose"], ["7 up", "7\tUp"]]
 
