@@ -1,3 +1,5 @@
+import extra/tui
+
 fn names(list: Str) -> List<Text> { Catalog.from_list(list).entries.map(entry => entry.name) }
 
 fn found(list: Str, query: Str) -> List<Text> {
@@ -24,6 +26,24 @@ test "entries that read the same are one entry" {
 test "a character that isn't drawn makes no new entry" {
   ghost = each("\u{301}tea", "te\u{fff9}a", "tea\u{2800}", "\u{301}", "\u{2800}")
   expect names("fig\ntea\n{ghost}") == ["fig", "tea"]
+}
+
+// The letters that reach the terminal when a name is drawn.
+fn drawn(name: Str) -> Text {
+  var frame = tui.Frame.new((12, 1))
+  frame.put(0, 0, name, tui.Style {})
+  frame.text().trim()
+}
+
+// The planes that are left out have only ideographs, private characters or none.
+test "whatever character is in a list, no entry is drawn blank or just like another" {
+  (first, end) = each((0, 0x2_0000), (0xe_0000, 0xe_1000))
+  for code in first..end {
+    char = Char.of(u32(code)) else continue
+    if char is '\u{0}'..='\u{1f}' | '\u{7f}'..='\u{9f}' { continue }  // These are tested below.
+    shown = names("a\nab\n{char}\n{char}ab\na{char}b\nab{char}").map(name => drawn(name))
+    expect not shown.has("") and Set.of(shown).size == shown.size
+  }
 }
 
 // Each has two spellings, which are one entry.
