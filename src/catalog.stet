@@ -26,11 +26,18 @@ ListError is Shown {
   }
 }
 
+const blank_braille: Char = '\u{2800}'
+
 // What a person sees of a name, with each run of blanks as one space.
 fn visible_form(name: Str) -> Text {
   var visible = ""
-  for char in name.chars {
-    if not unicode.is_default_ignorable(char) { visible.push_char(char) }
+  for grapheme in unicode.graphemes(name) {
+    // This isn't drawn at all, as with an accent that has no letter to carry it.
+    if unicode.display_width(grapheme) == 0 and not grapheme.is_blank() { continue }
+    for char in grapheme.chars {
+      if unicode.is_default_ignorable(char) or unicode.category(char) is :format { continue }
+      visible.push_char(if char == blank_braille { ' ' } else { char })
+    }
   }
 
   with_single_spaces(visible)

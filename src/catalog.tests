@@ -82,6 +82,7 @@ test "a search ignores case and accents, and looks anywhere in a name" {
   expect found(list, "CLA") == ["clam", "Éclair"]
   expect found(list, "ecl") == ["Éclair"]
   expect found(list, "e  c") == ["ice cream"]
+  expect found(list, "e\tc") == ["ice cream"]
   expect found(list, "clams") == []
 }
 
