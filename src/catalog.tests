@@ -18,6 +18,11 @@ test "blank lines, spare blanks and a byte-order mark are dropped" {
   expect names("\u{feff}fig\r\n\r\n \u{200b} \n  ice \t cream \r\n") == ["fig", "ice cream"]
 }
 
+test "a line may end in a bare carriage return" {
+  expect names("tea\ncoffee\rcocoa\n") == ["cocoa", "coffee", "tea"]
+  expect names("tea\rcoffee\r") == ["coffee", "tea"]
+}
+
 test "entries that read the same are one entry" {
   twin = each("café noir", "CAFÉ NOIR", "cafe\u{301} noir", "café\u{a0} noir", "ca\u{200b}fé noir")
   expect names("Café noir\ntea\n{twin}") == ["Café noir", "tea"]
