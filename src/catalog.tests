@@ -23,6 +23,16 @@ test "a line may end in a bare carriage return" {
   expect names("tea\rcoffee\r") == ["coffee", "tea"]
 }
 
+// These are all of Unicode's line breaks.
+const line_breaks = ["\n", "\r\n", "\r", "\u{b}", "\u{c}", "\u{85}", "\u{2028}", "\u{2029}"]
+
+test "each line is an entry, and counts as one line, however it ends" (picks: [u8; 4]) {
+  lines = List.filled_by(4, at => "entry {at}")
+  list = List.filled_by(4, at => "{lines[at]}{line_breaks[picks[at] % 8]}").join("")
+  expect names(list) == lines
+  expect names("{list}\x07") fails :control_character(5)
+}
+
 test "entries that read the same are one entry" {
   twin = each("café noir", "CAFÉ NOIR", "cafe\u{301} noir", "café\u{a0} noir", "ca\u{200b}fé noir")
   expect names("Café noir\ntea\n{twin}") == ["Café noir", "tea"]
