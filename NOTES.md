@@ -19,8 +19,9 @@
 - The game ends as soon as just one item is possible, even if she has lies left.
 - The drawers hold equally many items, give or take one, so a list of two or three leaves some
   empty. Opening an empty one is a lie like any other.
-- Entries that differ only in case, spacing or invisible characters are one entry, spelled as the
-  first was. Accents make a different entry. Blank lines are skipped.
+- Entries that differ only in case, in the width of a gap or in invisible characters are one entry,
+  spelled as the first was. Accents make a different entry.
+- Any of Unicode's line breaks ends a line of a list. Lines that would look blank are skipped.
 - A list is refused, with exit code 1, if it can't be read, isn't UTF-8, has a control character
   other than white space, or has fewer than two different entries.
 - Entries are shown in alphabetical order, with whole numbers by their value. A long one wraps.

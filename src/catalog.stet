@@ -82,10 +82,15 @@ pub fn Catalog.new(take listed: List<Entry>) -> Catalog {
   Catalog { entries, widest_name, has_drawer_numbers, search_keys }
 }
 
+fn is_line_break(char: Char) -> Bool {
+  char is '\n' | '\r' | '\u{b}' | '\u{c}' | '\u{85}' | '\u{2028}' | '\u{2029}'
+}
+
 // Reads a host's list, which has an entry on each line.
 pub fn Catalog.from_list(text: Str) -> Catalog {
   var entries = List<Entry>()
-  for index, line in text.trim_prefix("\u{feff}").lines() {
+  plain = text.trim_prefix("\u{feff}").replace("\r\n", "\n")
+  for index, line in unicode.split_where(plain, is_line_break) {
     name = with_single_spaces(line)
 
     // These would all be drawn as the same mark.
