@@ -84,6 +84,16 @@ test "an arrow moves all the drawers by a row, and a page by all but one of thei
   expect guest.drawers() == moved
 }
 
+test "a page is just as long when names wrap" {
+  var paged = Guest.new(distinct_words(80, [12]), size: (80, 23))
+  var stepped = Guest.new(distinct_words(80, [12]), size: (80, 23))
+  paged.press("\r")
+  paged.press(page_down)
+  stepped.press("\r")
+  for _ in 0..6 { stepped.press(down) }
+  expect paged.drawers() == stepped.drawers()
+}
+
 test "names in wide letters all fit, and line up" {
   names = List.filled_by(40, at => "x{"茶".repeat(at % 4)}{at}")
   var guest = Guest.new(Catalog.from_list(names.join("\n")))

@@ -174,3 +174,12 @@ test "a long name can be read to its end, and leaves room for the ledger" {
   player.press("\r")
   expect never_seen(edit player, down, true_ledger(memories) + [true_verdict(memories)]) == []
 }
+
+test "a page of a tall card is more than a row" {
+  var player = Guest.new(long_twins(List.filled_by(150, at => "word{at}x")))
+  _ = play(edit player, "Morning", [])
+  player.press("\r")
+  expect not player.screen.contains("Morning")
+  player.press(page_down)
+  expect player.screen.contains("Morning")
+}
