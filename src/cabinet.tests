@@ -94,6 +94,28 @@ test "a page is just as long when names wrap" {
   expect paged.drawers() == stepped.drawers()
 }
 
+// The search leaves some drawers much fuller than others.
+test "a page is all but one row of the shortest drawer, whatever the drawers hold" (
+  lengths: [WordCount; 3],
+  window: Window,
+  seed: Int,
+) {
+  catalog = distinct_words(120, lengths)
+  size: (Int, Int) = (window.columns, window.rows)
+  var paged = Guest.new(catalog, seed, size), stepped = Guest.new(catalog, seed, size)
+  keys = each("", "\r", "\r/e11")
+  paged.press(keys)
+  stepped.press(keys)
+
+  lines = paged.screen.lines().map(line => line.trim())
+  height = lines.count(line => line.starts_with("│")) / lines.count(line => line.starts_with("╭"))
+  for (page, step) in [(page_down, down), (page_down, down), (page_up, up)] {
+    paged.press(page)
+    for _ in 0..max(height - 1, 1) { stepped.press(step) }
+    expect paged.screen == stepped.screen
+  }
+}
+
 test "names in wide letters all fit, and line up" {
   names = List.filled_by(40, at => "x{"茶".repeat(at % 4)}{at}")
   var guest = Guest.new(Catalog.from_list(names.join("\n")))
