@@ -55,29 +55,36 @@ fn Grid.positions(self, row: Size, count: Size) -> List<Int> {
 
 // Draws the drawers two abreast. They scroll together.
 pub fn show(catalog: Catalog, fronts: [Front]) {
-  scroll_keys(fronts)
-  for pair in fronts.chunks(2) {
-    ui.row(height: :fill, () => {
-      for front in pair { drawer(catalog, front) }
-    })
-  }
+  ui.with_size((_, height) => {
+    // A page is a row less than the shortest drawer has between its two edges.
+    page = max(height / fronts.size.ceil_div(2) - 3, 1)
+    if (page_request(page) else arrow_request(fronts[0].id)) is some(rows) {
+      for front in fronts { ui.scroll_by(front.id, rows) }
+    }
+
+    for pair in fronts.chunks(2) {
+      ui.row(height: :fill, () => {
+        for front in pair { drawer(catalog, front) }
+      })
+    }
+  })
 }
 
-// Returns the distance that a key has asked a list to scroll, in rows.
-pub fn scroll_request(list: Str) -> Int? {
-  (first, end) = ui.visible_items(list)
-  page = max(end - first - 1, 1)
+// Returns how many rows an arrow has asked a list to scroll by. A list that's alone on the screen
+// takes PgUp and PgDn by itself.
+pub fn arrow_request(list: Str) -> Int? {
+  // Unless the view asks this, the scrollbars of rows that wrap are drawn a frame late.
+  _ = ui.visible_items(list)
+
   if ui.is_pressed(:down) { return 1 }
   if ui.is_pressed(:up) { return -1 }
-  if ui.is_pressed(:page_down) { return page }
-  if ui.is_pressed(:page_up) { return -page }
   none
 }
 
-fn scroll_keys(fronts: [Front]) {
-  fullest = fronts.max_by(front => front.items.size) else return
-  rows = scroll_request(fullest.id) else return
-  for front in fronts { ui.scroll_by(front.id, rows) }
+fn page_request(page: Int) -> Int? {
+  if ui.is_pressed(:page_down) { return page }
+  if ui.is_pressed(:page_up) { return -page }
+  none
 }
 
 fn drawer(catalog: Catalog, front: Front) {

@@ -83,7 +83,8 @@ test "every round can be reached on any terminal" (window: Window, lies: [Lie; 2
   var player = Guest.new(creatures(), seed, (window.columns, window.rows))
   memories = play(edit player, "Otter", lies)
   player.press("\r\r")
-  expect never_seen(edit player, down, true_ledger(memories) + [true_verdict(memories)]) == []
+  key = each(down, page_down)
+  expect never_seen(edit player, key, true_ledger(memories) + [true_verdict(memories)]) == []
 }
 
 // She looks through every drawer in every round, lies twice, and reads the card and the ledger.
