@@ -65,8 +65,8 @@ or how it's drawn. They take the claims of Stet's libraries on trust.
   ledger, on terminals from 40 by 16 up. With the creatures, that a terminal of any size either has
   room for a whole game or says that it's too small.
 - Reading a host's list, and its order.
-- The numbers of rounds above, and that the drawers differ from game to game.
+- The numbers of rounds above, and that the drawers are shuffled afresh for each game and round.
 - That reading a list, searching and drawing don't crash. Their indexes and arithmetic are checked
   as the program runs, and a script plays a whole game with a million entries.
 
-Nothing checks the colors.
+Of the colors, only the red of an accusation is tested.

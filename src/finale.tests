@@ -66,6 +66,17 @@ test "the ledger is just as the guest remembers it" (pick: u8, lies: [Lie; 2], s
   expect player.screen.contains("After {memories.size} rounds")
 }
 
+test "only an accusation is red" {
+  lies = [Lie { round: 0, shift: 1 }, Lie { round: 2, shift: 3 }]
+  var player = Guest.new(creatures())
+  memories = play(edit player, "Otter", lies[..each(0..=2)])
+  player.press("\r\r")
+  has_lied = memories.any(memory => memory.opened != memory.holder)
+  expect (player.color_of(true_verdict(memories)) is :red) == has_lied
+  expect player.color_of("and there it was.") is not :red
+  if has_lied { expect player.color_of("A lie!") is :red }
+}
+
 test "a lie that's off the screen can be reached by scrolling" {
   var player = Guest.new(creatures(), size: (80, 16))
   memories = play(edit player, "Otter", [Lie { round: 0, shift: 1 }, Lie { round: 5, shift: 2 }])

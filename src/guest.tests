@@ -1,5 +1,6 @@
 // A guest for tests, who knows only what the screen shows her.
 import extra/term_ui as ui
+import extra/tui
 import ./app { App }
 import ./catalog { Catalog }
 import ./view
@@ -25,8 +26,16 @@ pub fn Guest.new(take catalog: Catalog, seed: Int = 0, size: (Int, Int) = (80, 2
 
 pub fn Guest.press(edit self, keys: Str) {
   @session.send_keys(keys, uses_alt: false)
-  frame = @session.render((edit provider) => with ui.View = edit provider { view.show(edit @app) })
-  @screen = frame.text()
+  @screen = @frame().text()
+}
+
+fn Guest.frame(edit self) -> tui.Frame {
+  @session.render((edit provider) => with ui.View = edit provider { view.show(edit @app) })
+}
+
+pub fn Guest.color_of(edit self, text: Str) -> tui.Color {
+  runs = @frame().runs().flat_map(row => row)
+  runs.first_where(run => run.text.contains(text))?.style.color else panic("it isn't shown")
 }
 
 // Returns the words that can be seen in each drawer, going by the borders.

@@ -213,6 +213,17 @@ test "an answer that's taken back isn't counted" (slip: Drawer, seed: Int) {
   expect guest.screen.contains("Wombat") and guest.screen.contains("You lied in round 2.")
 }
 
+test "every round is shuffled afresh, even after the same answers" {
+  var guest = Guest.new(creatures())
+  guest.press("\t\r")
+  for _ in 0..5 {
+    guest.press("1")
+    first_time = guest.drawers().sorted()
+    guest.press("{left}1")
+    expect guest.drawers().sorted() != first_time
+  }
+}
+
 test "the last answer can be taken back until the card is drawn" {
   var guest = Guest.new(creatures())
   guest.press("\r")
