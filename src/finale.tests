@@ -129,6 +129,11 @@ fn says_too_small(columns: Int, rows: Int) -> Bool {
   prose(Guest.new(creatures(), size: (columns, rows)).screen).contains("Too small")
 }
 
+test "the smallest terminals that are promised are accepted" {
+  (columns, rows) = each((80, 11), (40, 14), (24, 20))
+  expect not says_too_small(columns, rows)
+}
+
 test "the shortest terminal that it accepts, at each width, has room for a whole game" {
   columns = each(12..=81)
   for rows in 1..=40 {
