@@ -118,6 +118,15 @@ pub spec fn splits(filled: Deal, spare_lies: [Int]) -> Bool {
   }
 }
 
+// The drawers hold equally many items, give or take one.
+pub spec fn is_even(filled: Deal) -> Bool {
+  every drawer: Drawer {
+    filled.drawer_of.size / 4
+      <= filled.drawer_of.count_of(drawer)
+      <= (filled.drawer_of.size + 3) / 4
+  }
+}
+
 // Which pile ends up in a drawer, once they've all been moved on by `turn`.
 spec fn pile_in(drawer: Drawer, turn: Int) -> Int {
   (Int(drawer) + drawer_count - turn) % drawer_count
@@ -126,9 +135,7 @@ spec fn pile_in(drawer: Drawer, turn: Int) -> Int {
 pub fn deal(spare_lies: [SpareLies], edit rng: Rng) -> Deal {
   claim result.drawer_of.size == spare_lies.size
   claim if has_rivals(spare_lies) { splits(result, spare_lies) }
-  claim every drawer: Drawer {
-    spare_lies.size / 4 <= result.drawer_of.count_of(drawer) <= (spare_lies.size + 3) / 4
-  }
+  claim is_even(result)
 
   // An item's stake is the stories that it loses if another drawer is opened, which are those that
   // need every lie that it has to spare.

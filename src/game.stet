@@ -38,7 +38,7 @@ pub type Game {
 // The game goes on for as long as two items are possible, and no longer.
 pub spec fn follows_from(stage: Stage, spare_lies: [Int]) -> Bool {
   match stage {
-    :asking(deal) => dealer.splits(deal, spare_lies)
+    :asking(deal) => dealer.splits(deal, spare_lies) and dealer.is_even(deal)
     :named(choice) => choice < spare_lies.size
       and every item, spare in spare_lies { (spare >= 0) == (item == choice) }
     :stumped => every spare in spare_lies { spare < 0 }
