@@ -6,6 +6,13 @@
   guest always finds her choice, and can't see the field narrowing.
 - **What if she lies too often?** The program can't always tell. It names the one item that fits
   her answers, which is then wrong, or says that none does.
+- **Which of a host's entries are the same?** Those that differ only in case or in invisible
+  characters, and the later one is dropped without a word. So "Weiß" swallows "Weiss", and the flag
+  emoji of England, Scotland and Wales are one entry. But a Latin "A" and a Cyrillic "А" are two,
+  which the guest can't tell apart. It could list what it dropped, or refuse such a list.
+- **Should a digit open a drawer at once, when the entries are numbers?** It does, unless she has
+  begun a search. So typing 314 without a / gives three answers, which ← takes back. The
+  alternative is to have Enter confirm each answer with such a list.
 
 ## Rules that must always hold
 1. If I stay within my allowance of lies, it names my choice.

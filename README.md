@@ -64,7 +64,8 @@ or how it's drawn. They take the claims of Stet's libraries on trust.
 - That scrolling reaches all of every entry, the whole name on the card and every round of the
   ledger, on terminals from 40 by 16 up. With the creatures, that a terminal of any size either has
   room for a whole game or says that it's too small.
-- Reading a host's list, and its order.
+- Reading a host's list: its order, that no entry is lost, and that no character that isn't drawn
+  makes a blank entry or a twin of another.
 - The numbers of rounds above, and that the drawers are shuffled afresh for each game and round.
 - That reading a list, searching and drawing don't crash. Their indexes and arithmetic are checked
   as the program runs, and a script plays a whole game with a million entries.
