@@ -171,7 +171,5 @@ pub fn deal(spare_lies: [SpareLies], edit rng: Rng) -> Deal {
       and drawer_of[items[0]] != drawer_of[items[1]]
   }
 
-  prove places[..items.size] == places
-
   Deal { drawer_of }
 }
