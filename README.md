@@ -62,9 +62,9 @@ or how it's drawn. They take the claims of Stet's libraries on trust.
   number, the ledger's words, when the Catalog accuses her between rounds, and that the keys of a
   search don't disturb the game.
 - That scrolling reaches all of every entry, the whole name on the card and every round of the
-  ledger, on terminals from 40 by 16 up. With the creatures, that a terminal of any size either has
+  ledger, on terminals from 40 by 16 up. With the creatures, that a smaller terminal either has
   room for a whole game or says that it's too small.
-- Reading a host's list: its order, that no entry is lost, and that no character that isn't drawn
+- Reading a host's list: its order, that no entry is lost, and that an invisible character never
   makes a blank entry or a twin of another.
 - The numbers of rounds above, and that the drawers are shuffled afresh for each game and round.
 - That reading a list, searching and drawing don't crash. Their indexes and arithmetic are checked

@@ -55,12 +55,13 @@ fn Grid.positions(self, row: Size, count: Size) -> List<Int> {
 
 // Draws the drawers two abreast. They scroll together.
 pub fn show(catalog: Catalog, fronts: [Front]) {
+  lists = fronts.map(front => front.id)
+  scroll_with_arrows(lists)
   ui.with_size((_, height) => {
     // A page is a row less than the shortest drawer has between its two edges.
     page = max(height / fronts.size.ceil_div(2) - 3, 1)
-    if (page_request(page) else arrow_request(fronts[0].id)) is some(rows) {
-      for front in fronts { ui.scroll_by(front.id, rows) }
-    }
+    if ui.is_pressed(:page_down) { scroll_all(lists, page) }
+    if ui.is_pressed(:page_up) { scroll_all(lists, -page) }
 
     for pair in fronts.chunks(2) {
       ui.row(height: :fill, () => {
@@ -70,21 +71,17 @@ pub fn show(catalog: Catalog, fronts: [Front]) {
   })
 }
 
-// Returns how many rows an arrow has asked a list to scroll by. A list that's alone on the screen
-// takes PgUp and PgDn by itself.
-pub fn arrow_request(list: Str) -> Int? {
-  // Unless the view asks this, the scrollbars of rows that wrap are drawn a frame late.
-  _ = ui.visible_items(list)
+// A list that's alone on the screen needs only this, since it takes PgUp and PgDn by itself.
+pub fn scroll_with_arrows(lists: [Text]) {
+  // Asking this redraws a list when other items come into view, so that its scrollbar keeps up.
+  for list in lists { _ = ui.visible_items(list) }
 
-  if ui.is_pressed(:down) { return 1 }
-  if ui.is_pressed(:up) { return -1 }
-  none
+  if ui.is_pressed(:down) { scroll_all(lists, 1) }
+  if ui.is_pressed(:up) { scroll_all(lists, -1) }
 }
 
-fn page_request(page: Int) -> Int? {
-  if ui.is_pressed(:page_down) { return page }
-  if ui.is_pressed(:page_up) { return -page }
-  none
+fn scroll_all(lists: [Text], rows: Int) {
+  for list in lists { ui.scroll_by(list, rows) }
 }
 
 fn drawer(catalog: Catalog, front: Front) {

@@ -94,16 +94,10 @@ test "a page is just as long when names wrap" {
   expect paged.drawers() == stepped.drawers()
 }
 
-// The search leaves some drawers much fuller than others.
-test "a page is all but one row of the shortest drawer, whatever the drawers hold" (
-  lengths: [WordCount; 3],
-  window: Window,
-  seed: Int,
-) {
+fn expect_pages_match_arrows(lengths: [WordCount], window: Window, seed: Int, keys: Str) {
   catalog = distinct_words(120, lengths)
   size: (Int, Int) = (window.columns, window.rows)
   var paged = Guest.new(catalog, seed, size), stepped = Guest.new(catalog, seed, size)
-  keys = each("", "\r", "\r/e11")
   paged.press(keys)
   stepped.press(keys)
 
@@ -112,8 +106,25 @@ test "a page is all but one row of the shortest drawer, whatever the drawers hol
   for (page, step) in [(page_down, down), (page_down, down), (page_up, up)] {
     paged.press(page)
     for _ in 0..max(height - 1, 1) { stepped.press(step) }
+
+    // After a step within an entry, the library draws the scrollbar a frame late.
+    paged.press("")
+    stepped.press("")
     expect paged.screen == stepped.screen
   }
+}
+
+// The search leaves some drawers much fuller than others.
+test "a page is all but one row of the shortest drawer, whatever the drawers hold" (
+  lengths: [WordCount; 3],
+  window: Window,
+  seed: Int,
+) {
+  expect_pages_match_arrows(lengths, window, seed, each("", "\r", "\r/e11"))
+}
+
+test "a page may end partway through an entry" {
+  expect_pages_match_arrows([3, 10, 5], Window { columns: 40, rows: 30 }, 11, "\r")
 }
 
 test "names in wide letters all fit, and line up" {

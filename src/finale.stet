@@ -19,7 +19,7 @@ fn centered(width: Size, height: ui.Length, children: fn()) {
 
 // The card by itself. It scrolls if it's too tall, since two names may differ only at their ends.
 pub fn whole_card(entry: Entry, item: Size) {
-  if cabinet.arrow_request("card") is some(rows) { ui.scroll_by("card", rows) }
+  cabinet.scroll_with_arrows(["card"])
   centered(card_width, :fit, () => {
     ui.scroll("card", takes_focus: false, height: :fit, () => card(entry, item))
   })
@@ -65,7 +65,7 @@ fn ledger(game: Game, item: Size) {
     align: :center,
   )
   ui.label("")
-  if cabinet.arrow_request("ledger") is some(rows) { ui.scroll_by("ledger", rows) }
+  cabinet.scroll_with_arrows(["ledger"])
   centered(ledger_width, :fill, () => {
     ui.scroll_list("ledger", game.rounds.size, takes_focus: false, at => {
       ui.styled_text(ledger_line(at + 1, game.rounds[at], item))
