@@ -67,6 +67,12 @@ pub fn Guest.plates(self) -> List<Text> {
   tops.map(top => Text(top.replace("─", "").trim_suffix("╮").trim()))
 }
 
+// Returns her search as the screen shows it, without the cursor.
+pub fn Guest.query(self) -> Text {
+  line = @screen.lines().first_where(line => line.starts_with(" Search: ")) else return ""
+  line.trim_prefix(" Search: ").trim_suffix("▏")
+}
+
 // Presses a key until the screen stops changing, and calls `look` on each screen on the way.
 pub fn Guest.scroll(edit self, key: Str, look: fn(Guest)) {
   loop {

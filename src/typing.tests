@@ -1,0 +1,75 @@
+// Which keys of a round belong to the search, and which give or take back an answer.
+import ./catalog { Catalog }
+import ./creatures { creatures }
+import ./guest { Guest, left }
+
+fn films() -> Catalog {
+  Catalog.from_list("1917\n300\nAlien\nApollo 13\nBrazil\nCasablanca\nDune\nHeat")
+}
+
+fn in_first_round(take catalog: Catalog, seed: Int = 0) -> Guest {
+  var guest = Guest.new(catalog, seed)
+  guest.press("\r")
+  guest
+}
+
+fn expect_round(guest: Guest, round: Int, query: Str) {
+  expect guest.screen.contains("Round {round} ·") and guest.query() == query
+}
+
+fn words_shown(guest: Guest) -> List<Text> { guest.drawers().flat_map(words => words).sorted() }
+
+test "a number is found by typing it, and its drawer is opened after Enter" {
+  numbers = Catalog.from_list(List.filled_by(1000, at => "{at + 1}").join("\n"))
+  var guest = in_first_round(numbers), round = 1
+  while not guest.screen.contains("I have it.") {
+    expect_round(guest, round, "")
+    guest.press("314")
+    expect_round(guest, round, "314")
+    expect guest.screen.count("· 1 match ") == 1 and guest.screen.count("· 0 matches") == 3
+    guest.press("\r{guest.find("314")}")
+    round += 1
+  }
+
+  guest.press("\r\r")
+  expect guest.screen.contains(" 314 ") and guest.screen.contains("You never lied.")
+}
+
+test "a search may begin with a drawer's number, with or without a slash" {
+  var guest = in_first_round(films())
+  guest.press(each("1917", "/1917"))
+  expect_round(guest, 1, "1917")
+  expect words_shown(guest) == ["1917"]
+}
+
+test "each round begins with digits being typed, even one that's brought back" {
+  var guest = in_first_round(films())
+  first_round = guest.drawers()
+  guest.press("\r2")
+  expect_round(guest, 2, "")
+  guest.press("3")
+  expect_round(guest, 2, "3")
+  expect words_shown(guest) == ["13", "300", "Apollo"]
+
+  guest.press("\x1b{each("", "\r")}{left}")
+  expect_round(guest, 1, "")
+  expect guest.drawers() == first_round
+  guest.press("1")
+  expect words_shown(guest) == ["13", "1917", "Apollo"]
+}
+
+test "after Enter, another character or Esc goes back to searching" {
+  var guest = in_first_round(films())
+  guest.press("\r91")
+  expect_round(guest, 1, "91")
+  expect words_shown(guest) == ["1917"]
+  guest.press("\r\x1b3")
+  expect_round(guest, 1, "3")
+}
+
+test "a digit answers at once if no entry has a drawer's number" {
+  (catalog, keys) = each((creatures(), "ot2"), (Catalog.from_list("Route 66\nArea 59\nTea"), "2"))
+  var guest = in_first_round(catalog)
+  guest.press(keys)
+  expect_round(guest, 2, "")
+}
