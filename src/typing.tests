@@ -1,6 +1,7 @@
 // Which keys of a round belong to the search, and which give or take back an answer.
 import ./catalog { Catalog }
 import ./creatures { creatures }
+import ./drawers { Drawer }
 import ./guest { Guest, left }
 
 fn films() -> Catalog {
@@ -72,4 +73,44 @@ test "a digit answers at once if no entry has a drawer's number" {
   var guest = in_first_round(catalog)
   guest.press(keys)
   expect_round(guest, 2, "")
+}
+
+// Most names are made of the characters that mean something as keys. A list with a control
+// character is refused.
+type Letter = drawer(Drawer) | nine | slash | space | other(Printable)
+type Printable = Char where it is not '\u{0}'..='\u{1f}' | '\u{7f}'..='\u{9f}'
+data Name { first: Letter, rest: List<Letter> }
+
+fn Name.text(self) -> Text {
+  letters = ([@first] + @rest).map(letter => match letter {
+    :drawer(drawer) => "{drawer.number}"
+    :nine => "9"
+    :slash => "/"
+    :space => " "
+    :other(char) => "{char}"
+  })
+
+  letters.join("")
+}
+
+// How she came to be at the start of a round.
+type Arrival = first_round | after_answer | taken_back | new_game
+
+test "typing any entry's name leaves the game as it was" (names: [Name; 3], seed: Int) {
+  catalog = Catalog.from_list("tea\ncoffee\n{names.map(name => name.text()).join("\n")}")
+  keys = match each(Arrival.all) {
+    :first_round => ""
+    :after_answer => "t\r1"
+    :taken_back => "\r2\r{left}"
+    :new_game => "t\r\x0e\r"
+  }
+
+  for entry in catalog.entries {
+    var guest = Guest.new(catalog, seed)
+    guest.press("\t\r{keys}")
+    before = copy guest.app.scene
+    guest.press(entry.name)
+    expect guest.app.scene == before
+    expect guest.query().is_empty() == (entry.name == "/")
+  }
 }
