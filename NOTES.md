@@ -10,9 +10,6 @@
   characters, and the later one is dropped without a word. So "Weiß" swallows "Weiss", and the flag
   emoji of England, Scotland and Wales are one entry. But a Latin "A" and a Cyrillic "А" are two,
   which the guest can't tell apart. It could list what it dropped, or refuse such a list.
-- **Should a digit open a drawer at once, when the entries are numbers?** It does, unless she has
-  begun a search. So typing 314 without a / gives three answers, which ← takes back. The
-  alternative is to have Enter confirm each answer with such a list.
 
 ## Rules that must always hold
 1. If I stay within my allowance of lies, it names my choice.
@@ -21,6 +18,8 @@
 4. It points out every round in which I lied, and never one in which I told the truth.
 5. Whatever I answer, the game comes to an end.
 6. It learns only from the drawers that I open, and never from what I search for.
+7. Typing any entry's name, from the start of a round, never gives an answer or takes one back,
+   whatever the list.
 
 ## Other rules
 - The game ends as soon as just one item is possible, even if she has lies left.
@@ -37,6 +36,12 @@
 - A terminal has to be at least 80 by 11, 40 by 14 or 24 by 20. A smaller one says so, and the game
   waits until it's larger.
 - A search matches any part of a name, ignoring case and accents. It's cleared at each answer.
+- A / that begins a search isn't part of it. After Enter, a / begins a new one.
+- A list counts as having the digits 1 to 4 if it has them in another script, such as ３, since
+  typing 3 finds that.
+- With such a list, every round begins with digits being typed, even one that ← brings back, and the
+  screen always says what a digit will do. After Enter she may still scroll, and a second Enter
+  changes nothing. Space or Backspace goes back to searching even if the search is empty.
 - Between rounds, the Catalog says that she has lied only if that's so whatever she chose.
 - The allowance carries over to the next game. Nothing is saved.
 - Ctrl-Q exits with 0, and Ctrl-C with 130.

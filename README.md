@@ -22,9 +22,11 @@ To play with a list of your own, put an entry on each line of a UTF-8 file:
 | ← | Takes back the last answer, until the card is drawn |
 | Ctrl-N, Ctrl-Q | Starts over, quits |
 
-If the list has the digits 1 to 4 in it, start a search with / and end it with Enter, so that
-they're typed and don't open drawers. At 80 by 24 the creatures need no searching or scrolling,
-which makes for the better trick.
+If any entry has one of the digits 1 to 4, digits go into the search, as letters do. To open a
+drawer, press Enter and then its number. Any other character, Backspace or Esc goes back to
+searching.
+
+At 80 by 24 the creatures need no searching or scrolling, which makes for the better trick.
 
 ## How it works
 This is Ulam's game. The program counts, for each item, the lies that the guest would have told if
@@ -49,12 +51,14 @@ For a list of any length, and any answers:
   that round's drawers. The allowance can't change during a game, and carries over to the next.
 - What she has searched for makes no difference to starting a game, answering, taking an answer
   back or the ending.
+- Typing any entry's name, from the start of a round, changes nothing but the search.
 - A search finds exactly those of a drawer's names that contain it, once both are evened out for
   case, accents and spacing. Searching for a whole name never hides it, in any spelling that the
   list would count as the same entry. Evening them out is only tested.
 
 The proofs stop short of the terminal: they cover what's worked out, and not which key asks for it
-or how it's drawn. They take the claims of Stet's libraries on trust.
+or how it's drawn. That a typed character reaches the code that's proved, and nothing else, is only
+tested. They take the claims of Stet's libraries on trust.
 
 ## What's only tested
 - The keys and screens. A simulated guest plays by reading the screen, and whole evenings are

@@ -1,5 +1,6 @@
 // An evening of games: what has been chosen so far, and which scene is showing.
 import random { Rng }
+import extra/tui { Event }
 import ./catalog { Catalog }
 import ./drawers { Deal, Drawer }
 import ./game { Allowance, Game, Round }
@@ -53,7 +54,7 @@ pub fn App.switch_allowance(edit self) {
 
 pub fn App.begin(edit self) {
   claim @scene is :playing(game) and game.rounds.is_empty() and game.stage is :asking(_)
-  claim @allowance == old @allowance and @revealed is :nothing_yet and not @search.is_active()
+  claim @allowance == old @allowance and @revealed is :nothing_yet and @search == Search.new()
   claim terminates
   claim never panics
 
@@ -68,7 +69,7 @@ pub fn App.open(edit self, drawer: Drawer) {
   claim if old @scene is :playing(before) and before.stage is :asking(deal) {
     @scene is :playing(after)
       and after.rounds == before.rounds + [Round { deal, opened: drawer }]
-      and not @search.is_active()
+      and @search == Search.new()
   } else {
     @scene == old @scene
   }
@@ -101,7 +102,7 @@ pub fn App.take_back(edit self) {
     @scene is :playing(after)
       and after.rounds == before.rounds[..before.rounds.size - 1]
       and after.stage == :asking(last.deal)
-      and not @search.is_active()
+      and @search == Search.new()
   } else {
     @scene == old @scene
   }
@@ -148,8 +149,29 @@ pub fn App.listing(self, deal: Deal, drawer: Drawer) -> List<Size> {
   @catalog.search(deal.contents(drawer), @search.query)
 }
 
-// Digits go on opening drawers during a search, unless she may need them to spell a name.
-pub fn App.is_typing_digits(self) -> Bool { @search.is_typing and @catalog.has_drawer_numbers }
+// If she may need the drawers' numbers to spell a name, they open drawers only after Enter.
+pub fn App.is_typing_digits(self) -> Bool {
+  @catalog.has_drawer_numbers and @search.mode is not :finished
+}
+
+// Takes a key in a round, as an answer or for the search. Returns false if it's neither.
+pub fn App.handle(edit self, event: Event) -> Bool {
+  // Until she presses Enter, no character of a name touches the game, or acts as Enter.
+  claim if old @search.mode is not :finished
+      and event is :key(:char(char), _)
+      and @catalog.entries.any(entry => entry.name.chars.has(char)) {
+    identical(self, App { ..old self, search: @search }) and @search.mode is not :finished
+  }
+
+  if not @is_typing_digits()
+      and event is :key(:char(key), :plain)
+      and Drawer.of_key(key) is some(drawer) {
+    @open(drawer)
+    return true
+  }
+
+  @search.handle(event)
+}
 
 // All that can be done to an App, apart from searching.
 pub type Step = switch_allowance | begin | open(Drawer) | take_back | start_over | reveal_more

@@ -14,6 +14,9 @@ pub type Catalog {
 } where entries.size >= 2 and search_keys.size == entries.size
   claim every item, entry in @entries { @search_keys[item] == search_key(entry.name) }
   claim every entry in @entries { unicode.display_width(entry.name) <= @widest_name }
+  claim @has_drawer_numbers or every entry in @entries {
+    every char in entry.name.chars { Drawer.of_key(char) is none }
+  }
 
 pub type ListError = too_short | control_character(line: Int)
 
@@ -63,6 +66,8 @@ fn entry_key(name: Str) -> Text { unicode.name_key(visible_form(name)) }
 // This ignores accents as well.
 fn search_key(text: Str) -> Text { text_search.fold(entry_key(text)) }
 
+fn has_drawer_key(text: Str) -> Bool { text.chars.any(char => Drawer.of_key(char) is not none) }
+
 // Keeps only the first of any entries that read the same, since a guest couldn't tell which of them
 // was hers.
 pub fn Catalog.new(take listed: List<Entry>) -> Catalog {
@@ -77,8 +82,10 @@ pub fn Catalog.new(take listed: List<Entry>) -> Catalog {
   search_keys = entries.map(entry => search_key(entry.name))
   widest_name = entries.map(entry => unicode.display_width(entry.name)).max()
     else panic("there are two entries")
+
+  // A digit of another script, such as ３, is found by typing 3.
   has_drawer_numbers =
-    search_keys.any(key => { Drawer.all.any(drawer => key.chars.has(drawer.key)) })
+    entries.any(entry => has_drawer_key(entry.name)) or search_keys.any(key => has_drawer_key(key))
   Catalog { entries, widest_name, has_drawer_numbers, search_keys }
 }
 

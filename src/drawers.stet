@@ -8,6 +8,8 @@ pub table Drawer | number: Int | key: Char {
   fourth         | 4           | '4'
 }
 
+pub fn Drawer.of_key(key: Char) -> Drawer? { Drawer.all.first_where(drawer => drawer.key == key) }
+
 // Says which drawer holds each item, so no item can be left out or be in two.
 pub data Deal { drawer_of: List<Drawer> }
 

@@ -16,6 +16,10 @@ pub data Window { columns: Columns, rows: Rows }
 pub type Columns = Int where 40 <= it <= 130
 pub type Rows = Int where 16 <= it <= 40
 
+pub fn numbers(count: Int) -> Catalog {
+  Catalog.from_list(List.filled_by(count, at => "{at + 1}").join("\n"))
+}
+
 pub type Guest { pub app: App, pub session: ui.Session, pub screen: Text = "" }
 
 pub fn Guest.new(take catalog: Catalog, seed: Int = 0, size: (Int, Int) = (80, 24)) -> Guest {

@@ -2,24 +2,31 @@
 import unicode
 import extra/tui { Event }
 
-pub type Search { pub readonly query: Text = "", pub readonly is_typing: Bool = false }
+// A search is `finished` from when she presses Enter until she types again.
+pub type Mode = idle | typing | finished
+
+pub type Search { pub readonly query: Text = "", pub readonly mode: Mode = :idle }
 
 pub fn Search.new() -> Search { Search {} }
 
-pub fn Search.is_active(self) -> Bool { @is_typing or not @query.is_empty() }
+pub fn Search.is_active(self) -> Bool { @mode is :typing or not @query.is_empty() }
 
 // Keeps the query, and leaves the next digit for opening a drawer.
-pub fn Search.stop_typing(edit self) { @is_typing = false }
+pub fn Search.finish(edit self) { @mode = :finished }
 
 // Returns false if the event means nothing to a search.
 pub fn Search.handle(edit self, event: Event) -> Bool {
   match event {
-    // A slash starts a search, so that a query can begin with a drawer's number.
-    :key(:char('/'), :plain) if not @is_typing => @query.clear()
-    :key(:char(' '), :plain) if not @is_active() => return false
+    :key(:char('/'), :plain) if @mode is not :typing => @query.clear()
+
+    // A stray key doesn't start a search, but it does undo Enter.
+    :key(:char(' ') | :backspace, :plain) if not @is_active() => {
+      @mode = :idle
+      return true
+    }
     :key(:char(char), :plain) => @query.push_char(char)
     :paste(text) => @query.add(unicode.trim(text))
-    :key(:backspace, :plain) if @is_active() => _ = @query.pop()
+    :key(:backspace, :plain) => _ = @query.pop()
     :key(:escape, :plain) => {
       self = Search {}
       return true
@@ -27,6 +34,6 @@ pub fn Search.handle(edit self, event: Event) -> Bool {
     else => return false
   }
 
-  @is_typing = true
+  @mode = :typing
   true
 }

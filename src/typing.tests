@@ -2,7 +2,7 @@
 import ./catalog { Catalog }
 import ./creatures { creatures }
 import ./drawers { Drawer }
-import ./guest { Guest, left }
+import ./guest { Guest, down, left, numbers }
 
 fn films() -> Catalog {
   Catalog.from_list("1917\n300\nAlien\nApollo 13\nBrazil\nCasablanca\nDune\nHeat")
@@ -21,8 +21,7 @@ fn expect_round(guest: Guest, round: Int, query: Str) {
 fn words_shown(guest: Guest) -> List<Text> { guest.drawers().flat_map(words => words).sorted() }
 
 test "a number is found by typing it, and its drawer is opened after Enter" {
-  numbers = Catalog.from_list(List.filled_by(1000, at => "{at + 1}").join("\n"))
-  var guest = in_first_round(numbers), round = 1
+  var guest = in_first_round(numbers(1000)), round = 1
   while not guest.screen.contains("I have it.") {
     expect_round(guest, round, "")
     guest.press("314")
@@ -112,5 +111,54 @@ test "typing any entry's name leaves the game as it was" (names: [Name; 3], seed
     guest.press(entry.name)
     expect guest.app.scene == before
     expect guest.query().is_empty() == (entry.name == "/")
+  }
+}
+
+test "a digit of another script counts, since it's found by typing ours" {
+  var guest = in_first_round(Catalog.from_list("Tea\nApollo １３"))
+  guest.press("13")
+  expect_round(guest, 1, "13")
+  expect words_shown(guest) == ["Apollo"]
+}
+
+test "after Enter, her search stays in view and scrolls, and a second Enter changes nothing" {
+  var guest = in_first_round(numbers(2000))
+  guest.press("1")
+  top = guest.drawers()
+  guest.press("\r")
+  expect guest.drawers() == top
+  guest.press(down)
+  expect guest.drawers() != top
+  scrolled = copy guest.screen
+  guest.press("\r")
+  expect guest.screen == scrolled
+  expect_round(guest, 1, "1")
+  guest.press("4")
+  expect_round(guest, 2, "")
+}
+
+// The hints wrap on a narrow terminal, as does an accusation, and they mustn't crowd out the names.
+test "on the shortest terminal of each width, it says what a digit will do and how to answer" {
+  columns = each(24..=81)
+  rows = if columns < 40 { 20 } else if columns < 80 { 14 } else { 11 }
+  var guest = Guest.new(Catalog.from_list("a1\na2\na3"), size: (columns, rows))
+  guest.press("\r")
+  while guest.screen.contains("Open the drawer") {
+    for (keys, hint) in [
+      ("", "Enter, then 1-4 open 0-9 search"),
+      ("\r", "1-4 open a drawer"),
+      ("/", "Enter, then 1-4 open 0-9 search"),
+      ("a", "Enter, then 1-4 open 0-9 search"),
+      ("\r", "1-4 open a drawer"),
+    ] {
+      guest.press(keys)
+      prose = guest.screen.words().list().join(" ")
+      expect prose.contains(hint) and prose.count("1-4") == 1 and prose.ends_with("^Q quit")
+      expect words_shown(guest) == ["a1", "a2", "a3"]
+    }
+
+    guest.press(
+      "{1 + (guest.drawers().find_where(words => words.is_empty()) else panic("one is"))}"
+    )
   }
 }

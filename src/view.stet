@@ -110,13 +110,7 @@ fn patter(game: Game) -> Str {
 
 fn asking(edit app: App, game: Game, deal: Deal) {
   round = game.rounds.size + 1
-  open_hint = if app.is_typing_digits() {
-    Hint { key: "Enter", action: "stop typing" }
-  } else {
-    Hint { key: "1-4", action: "open a drawer" }
-  }
-
-  hints = [open_hint]
+  hints = digit_hints(app)
     + search_hints(app)
     + take_back_hints(app)
     + [Hint { key: "^N", action: "new game" }]
@@ -142,17 +136,20 @@ fn asking(edit app: App, game: Game, deal: Deal) {
     search_line(app)
   })
 
-  for drawer in Drawer.all {
-    if not app.is_typing_digits() and ui.is_pressed(:char(drawer.key)) { app.open(drawer) }
-  }
+  if ui.is_pressed(:enter) { app.search.finish() }
+  ui.on_event(event => app.handle(event))
+}
 
-  if ui.is_pressed(:enter) { app.search.stop_typing() }
-  ui.on_event(event => app.search.handle(event))
+fn digit_hints(app: App) -> List<Hint> {
+  if not app.is_typing_digits() { return [Hint { key: "1-4", action: "open a drawer" }] }
+  [Hint { key: "Enter, then 1-4", action: "open" }, Hint { key: "0-9", action: "search" }]
 }
 
 fn search_hints(app: App) -> List<Hint> {
   if app.search.is_active() { return [Hint { key: "Esc", action: "show all" }] }
-  [Hint { key: "/", action: "search" }, Hint { key: "↑↓", action: "scroll" }]
+  scroll = Hint { key: "↑↓", action: "scroll" }
+  if app.scene is :playing(_) and app.is_typing_digits() { return [scroll] }
+  [Hint { key: "/", action: "search" }, scroll]
 }
 
 fn take_back_hints(app: App) -> List<Hint> {
@@ -165,11 +162,20 @@ fn with_matches(label: Str, app: App, count: Size) -> Text {
 }
 
 fn search_line(app: App) {
-  if not app.search.is_active() {
-    return ui.label(" Type a few letters to search. I promise not to look.", style: look.muted)
+  if app.search.is_active() {
+    ui.label(" Search: {app.search.query}{if app.search.mode is :typing { "▏" } else { "" }}")
+  } else {
+    ui.label(" {prompt(app)}", style: look.muted)
+  }
+}
+
+fn prompt(app: App) -> Str {
+  if app.is_typing_digits() {
+    return "Type letters or digits to search. I promise not to look."
   }
 
-  ui.label(" Search: {app.search.query}{if app.search.is_typing { "▏" } else { "" }}")
+  if app.catalog.has_drawer_numbers { return "Now press the drawer's number." }
+  "Type a few letters to search. I promise not to look."
 }
 
 table next_step(revealed: Reveal) -> Str {

@@ -1,14 +1,10 @@
 import ./catalog { Catalog }
 import ./creatures { creatures }
-import ./guest { Guest, down, left, page_down }
+import ./guest { Guest, down, left, numbers, page_down }
 
 type RoundNumber = Int where 1 <= it <= 8
 
 fn creature_names() -> List<Text> { creatures().entries.map(entry => entry.name) }
-
-fn numbers(count: Int) -> Catalog {
-  Catalog.from_list(List.filled_by(count, at => "{at + 1}").join("\n"))
-}
 
 test "the first screen shows every creature" {
   expect Guest.new(creatures()).drawers().map(words => words.sorted()) == [creature_names()]
@@ -170,10 +166,10 @@ test "one name with any drawer's number is enough for digits to be typed" {
   name = "Apollo {each(1..=4)}"
   var guest = Guest.new(Catalog.from_list("Gemini\n{name}"))
   guest.press("\r")
-  expect guest.screen.contains("1-4 open a drawer") and guest.screen.contains("/ search")
+  expect guest.screen.contains("Enter, then 1-4 open") and guest.screen.contains("0-9 search")
   guest.press(name)
   expect guest.screen.contains("Round 1 ·") and guest.screen.contains("Search: {name}")
-  expect guest.screen.contains("Enter stop typing") and guest.screen.contains("Esc show all")
+  expect guest.screen.contains("Enter, then 1-4 open") and guest.screen.contains("Esc show all")
 }
 
 test "a search after scrolling starts from the top" {
@@ -183,7 +179,7 @@ test "a search after scrolling starts from the top" {
 }
 
 test "so does each drawer, after a search or an answer" {
-  keys = each("/1", "1")
+  keys = each("/1", "1", "\r1")
   var scrolled = Guest.new(numbers(2000)), still = Guest.new(numbers(2000))
   for key in ["\r", page_down, keys] { scrolled.press(key) }
   for key in ["\r", keys] { still.press(key) }
@@ -260,14 +256,25 @@ test "a guest is accused only once she has lied" (seed: Int) {
   expect guest.screen.contains("Your lying has only delayed me.")
 }
 
-type Keystroke = open(Drawer) | enter | tab | back | escape | scroll | erase | restart | typed(Char)
+type Keystroke =
+  | digit(Drawer)
+  | open(Drawer)
+  | enter
+  | tab
+  | back
+  | escape
+  | scroll
+  | erase
+  | restart
+  | typed(Char)
 
 test "no keys break a screen of any size" (keys: List<Keystroke>, columns: u8, rows: u8) {
   size = (Int(columns), Int(rows) / 4)
   var guest = Guest.new(Catalog.from_list("tea\n烏龍茶 2\na very long drink indeed"), size: size)
   for key in keys {
     guest.press(match key {
-      :open(drawer) => "{drawer.number}"
+      :digit(drawer) => "{drawer.number}"
+      :open(drawer) => "\r{drawer.number}"
       :enter => "\r"
       :tab => "\t"
       :back => left
