@@ -162,3 +162,15 @@ test "on the shortest terminal of each width, it says what a digit will do and h
     )
   }
 }
+
+test "← does nothing during a search, and isn't offered" {
+  var guest = in_first_round(creatures())
+  first_round = guest.drawers()
+  guest.press("1otx{left}")
+  expect_round(guest, 2, "otx")
+  expect not guest.screen.contains("←")
+
+  guest.press("\x1b{left}")
+  expect_round(guest, 1, "")
+  expect guest.drawers() == first_round
+}
