@@ -98,13 +98,14 @@ pub fn App.can_take_back(self) -> Bool { not @earlier.is_empty() and @revealed i
 pub fn App.take_back(edit self) {
   claim if old @scene is :playing(before)
       and before.rounds.last() is some(last)
-      and @revealed is :nothing_yet {
+      and @revealed is :nothing_yet
+      and (old @search).query.is_empty() {
     @scene is :playing(after)
       and after.rounds == before.rounds[..before.rounds.size - 1]
       and after.stage == :asking(last.deal)
       and @search == Search.new()
   } else {
-    @scene == old @scene
+    identical(self, old self)
   }
 
   claim @allowance == old @allowance and @revealed == old @revealed

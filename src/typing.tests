@@ -2,7 +2,7 @@
 import ./catalog { Catalog }
 import ./creatures { creatures }
 import ./drawers { Drawer }
-import ./guest { Guest, down, left, numbers }
+import ./guest { Guest, down, left, numbers, page_down, page_up, up }
 
 fn films() -> Catalog {
   Catalog.from_list("1917\n300\nAlien\nApollo 13\nBrazil\nCasablanca\nDune\nHeat")
@@ -173,4 +173,35 @@ test "← does nothing during a search, and isn't offered" {
   guest.press("\x1b{left}")
   expect_round(guest, 1, "")
   expect guest.drawers() == first_round
+}
+
+// These are ← and →, Home, End, Delete, Insert, Tab and the keys that scroll, in the forms that
+// terminals send. The last three are ← with Ctrl, Alt and Shift.
+const editing_keys = [
+  left,
+  "\x1bOD",
+  "\x1b[C",
+  "\x1bOC",
+  "\x1b[H",
+  "\x1b[F",
+  "\x1b[3~",
+  "\x1b[2~",
+  "\t",
+  up,
+  down,
+  page_up,
+  page_down,
+  "\x1b[1;5D",
+  "\x1b[1;3D",
+  "\x1b[1;2D",
+]
+
+test "no key that she might edit a search with disturbs it, or the game" (name: Name, seed: Int) {
+  var guest = in_first_round(if each(true, false) { films() } else { creatures() }, seed)
+  guest.press("\r1\x1b[200~a{name.text()}\x1b[201~{each("", "\r")}")
+  before = copy guest.app
+  for key in editing_keys {
+    guest.press(key)
+    expect guest.app.scene == before.scene and guest.app.search == before.search
+  }
 }
