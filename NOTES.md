@@ -42,6 +42,8 @@
 - With such a list, every round begins with digits being typed, even one that ← brings back, and the
   screen always says what a digit will do. After Enter she may still scroll, and a second Enter
   changes nothing. Space or Backspace goes back to searching even if the search is empty.
+- The hints offer ← only when it would take back an answer. A / with nothing after it counts as an
+  empty search.
 - Between rounds, the Catalog says that she has lied only if that's so whatever she chose.
 - The allowance carries over to the next game. Nothing is saved.
 - Ctrl-Q exits with 0, and Ctrl-C with 130.

@@ -19,7 +19,7 @@ To play with a list of your own, put an entry on each line of a UTF-8 file:
 | 1 to 4 | Opens a drawer |
 | Letters, or / | Searches. Esc shows everything again |
 | ↑ ↓ PgUp PgDn | Scrolls |
-| ← | Takes back the last answer, until the card is drawn |
+| ← | Takes back the last answer, if the search is empty and the card hasn't been drawn |
 | Ctrl-N, Ctrl-Q | Starts over, quits |
 
 If any entry has one of the digits 1 to 4, digits go into the search, as letters do. To open a
@@ -48,9 +48,10 @@ For a list of any length, and any answers:
   for ever. Starting a game and working out the next round can't hang or crash, unless memory runs
   out.
 - An answer is recorded as it was given. Taking it back removes just that answer, and brings back
-  that round's drawers. The allowance can't change during a game, and carries over to the next.
-- What she has searched for makes no difference to starting a game, answering, taking an answer
-  back or the ending.
+  that round's drawers. Nothing is taken back unless the search is empty. The allowance can't change
+  during a game, and carries over to the next.
+- What she has searched for makes no difference to starting a game, to what opening a drawer does,
+  or to the ending. For taking an answer back, it matters only whether the search is empty.
 - Typing any entry's name, from the start of a round, changes nothing but the search.
 - A search finds exactly those of a drawer's names that contain it, once both are evened out for
   case, accents and spacing. Searching for a whole name never hides it, in any spelling that the

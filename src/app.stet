@@ -91,8 +91,11 @@ pub fn App.open(edit self, drawer: Drawer) {
   @search = Search.new()
 }
 
-// A slip of the finger needn't cost a lie, so long as the card hasn't been drawn.
-pub fn App.can_take_back(self) -> Bool { not @earlier.is_empty() and @revealed is :nothing_yet }
+// A slip of the finger needn't cost a lie, so long as the card hasn't been drawn. During a search,
+// she may only mean to correct that.
+pub fn App.can_take_back(self) -> Bool {
+  not @earlier.is_empty() and @revealed is :nothing_yet and @search.query.is_empty()
+}
 
 // Brings back the last round, with its drawers as they were.
 pub fn App.take_back(edit self) {
@@ -193,6 +196,8 @@ fn App.after(take self, step: Step) -> App {
 // Had she searched for something else, each step would leave the same game, drawers and name. This
 // is here to be proved, and nothing calls it.
 pub fn search_is_never_read(app: App, other_search: Search, step: Step) -> ProofOnly<Bool> {
+  // Taking back asks whether there is a search, and never what it is.
+  require step is not :take_back or other_search.query.is_empty() == app.search.query.is_empty()
   claim result
 
   one = app.after(step)

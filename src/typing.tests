@@ -205,3 +205,11 @@ test "no key that she might edit a search with disturbs it, or the game" (name: 
     expect guest.app.scene == before.scene and guest.app.search == before.search
   }
 }
+
+test "← takes back an answer once the search is empty, however that came about" {
+  var guest = in_first_round(films())
+  guest.press("\r1{each("/", "3\x7f", "3\r\x7f", "/\r")}")
+  expect guest.screen.contains("← back")
+  guest.press(left)
+  expect_round(guest, 1, "")
+}
