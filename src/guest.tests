@@ -10,6 +10,7 @@ pub const down = "\x1b[B"
 pub const left = "\x1b[D"
 pub const page_up = "\x1b[5~"
 pub const page_down = "\x1b[6~"
+pub const ctrl_h = "\x08"
 
 // The terminals on which everything has to be within reach.
 pub data Window { columns: Columns, rows: Rows }

@@ -2,7 +2,7 @@
 import ./catalog { Catalog }
 import ./creatures { creatures }
 import ./drawers { Drawer }
-import ./guest { Guest, down, left, numbers, page_down, page_up, up }
+import ./guest { Guest, ctrl_h, down, left, numbers, page_down, page_up, up }
 
 fn films() -> Catalog {
   Catalog.from_list("1917\n300\nAlien\nApollo 13\nBrazil\nCasablanca\nDune\nHeat")
@@ -163,12 +163,15 @@ test "on the shortest terminal of each width, it says what a digit will do and h
   }
 }
 
-test "← does nothing during a search, and isn't offered" {
+test "← does nothing during a search and isn't offered, and Ctrl-H corrects it" {
   var guest = in_first_round(creatures())
   first_round = guest.drawers()
   guest.press("1otx{left}")
   expect_round(guest, 2, "otx")
   expect not guest.screen.contains("←")
+
+  guest.press(ctrl_h)
+  expect_round(guest, 2, "ot")
 
   guest.press("\x1b{left}")
   expect_round(guest, 1, "")
