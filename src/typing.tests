@@ -80,17 +80,17 @@ type Letter = drawer(Drawer) | nine | slash | space | other(Printable)
 type Printable = Char where it is not '\u{0}'..='\u{1f}' | '\u{7f}'..='\u{9f}'
 data Name { first: Letter, rest: List<Letter> }
 
-fn Name.text(self) -> Text {
-  letters = ([@first] + @rest).map(letter => match letter {
+fn Letter.text(self) -> Text {
+  match self {
     :drawer(drawer) => "{drawer.number}"
     :nine => "9"
     :slash => "/"
     :space => " "
     :other(char) => "{char}"
-  })
-
-  letters.join("")
+  }
 }
+
+fn Name.text(self) -> Text { ([@first] + @rest).map(letter => letter.text()).join("") }
 
 // How she came to be at the start of a round.
 type Arrival = first_round | after_answer | taken_back | new_game
@@ -215,4 +215,29 @@ test "← takes back an answer once the search is empty, however that came about
   expect guest.screen.contains("← back")
   guest.press(left)
   expect_round(guest, 1, "")
+}
+
+type Keystroke = typed(Letter) | erase | enter | answer(Drawer) | escape | back
+
+fn Keystroke.bytes(self, backspace: Str) -> Text {
+  match self {
+    :typed(letter) => letter.text()
+    :erase => backspace
+    :enter => "\r"
+    :answer(drawer) => "\r{drawer.number}"
+    :escape => "\x1b"
+    :back => left
+  }
+}
+
+// She begins by erasing on the first screen, and after Enter in a round.
+test "it makes no difference what a terminal sends for Backspace" (keys: List<Keystroke>) {
+  catalog = if each(true, false) { films() } else { creatures() }
+  var one = Guest.new(catalog), other = Guest.new(catalog)
+  opening: List<Keystroke> = [:typed(:nine), :erase, :enter, :enter, :erase]
+  for key in opening + keys {
+    one.press(key.bytes("\x7f"))
+    other.press(key.bytes(ctrl_h))
+    expect one.screen == other.screen
+  }
 }
