@@ -18,6 +18,7 @@ To play with a list of your own, put an entry on each line of a UTF-8 file:
 | Enter | Starts the game, and steps through its ending |
 | 1 to 4 | Opens a drawer |
 | Letters, or / | Searches. Esc shows everything again |
+| Backspace, Ctrl-H | Erases the last character of the search |
 | ↑ ↓ PgUp PgDn | Scrolls |
 | ← | Takes back the last answer, if the search is empty and the card hasn't been drawn |
 | Ctrl-N, Ctrl-Q | Starts over, quits |

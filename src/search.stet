@@ -14,19 +14,24 @@ pub fn Search.is_active(self) -> Bool { @mode is :typing or not @query.is_empty(
 // Keeps the query, and leaves the next digit for opening a drawer.
 pub fn Search.finish(edit self) { @mode = :finished }
 
+// Some terminals send Ctrl-H for Backspace.
+fn is_backspace(event: Event) -> Bool {
+  event is :key(:backspace, :plain) | :key(:char('h'), :ctrl)
+}
+
 // Returns false if the event means nothing to a search.
 pub fn Search.handle(edit self, event: Event) -> Bool {
+  // A stray key doesn't start a search, but it does undo Enter.
+  if not @is_active() and (is_backspace(event) or event is :key(:char(' '), :plain)) {
+    @mode = :idle
+    return true
+  }
+
   match event {
     :key(:char('/'), :plain) if @mode is not :typing => @query.clear()
-
-    // A stray key doesn't start a search, but it does undo Enter.
-    :key(:char(' ') | :backspace, :plain) if not @is_active() => {
-      @mode = :idle
-      return true
-    }
     :key(:char(char), :plain) => @query.push_char(char)
     :paste(text) => @query.add(unicode.trim(text))
-    :key(:backspace, :plain) => _ = @query.pop()
+    _ if is_backspace(event) => _ = @query.pop()
     :key(:escape, :plain) => {
       self = Search {}
       return true
