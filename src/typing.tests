@@ -110,8 +110,15 @@ test "typing any entry's name leaves the game as it was" (names: [Name; 3], seed
     before = copy guest.app.scene
     guest.press(entry.name)
     expect guest.app.scene == before
-    expect guest.query().is_empty() == (entry.name == "/")
+    expect guest.app.search.query == entry.name.trim_prefix("/")
   }
+}
+
+test "a character that isn't drawn is typed like any other" {
+  var guest = in_first_round(Catalog.from_list("9\n/\u{202a}"))
+  guest.press("/\u{202a}")
+  expect_round(guest, 1, "")
+  expect guest.app.search.query == "\u{202a}"
 }
 
 test "a digit of another script counts, since it's found by typing ours" {
