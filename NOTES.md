@@ -1,15 +1,7 @@
 # Notes
 
 ## Open questions about the spec
-- **How many drawers are "a few"?** There are four.
-- **Does "every item" include those that are ruled out?** Yes. They stay in the drawers, so the
-  guest always finds her choice, and can't see the field narrowing.
-- **What if she lies too often?** The program can't always tell. It names the one item that fits
-  her answers, which is then wrong, or says that none does.
-- **Which of a host's entries are the same?** Those that differ only in case or in invisible
-  characters, and the later one is dropped without a word. So "Weiß" swallows "Weiss", and the flag
-  emoji of England, Scotland and Wales are one entry. But a Latin "A" and a Cyrillic "А" are two,
-  which the guest can't tell apart. It could list what it dropped, or refuse such a list.
+None.
 
 ## Rules that must always hold
 1. If I stay within my allowance of lies, it names my choice.
@@ -22,11 +14,14 @@
    whatever the list.
 
 ## Other rules
+- There are four drawers, and items that are ruled out stay in them.
+- If she lies too often, it names the one item that fits her answers, or says that none does.
 - The game ends as soon as just one item is possible, even if she has lies left.
 - The drawers hold equally many items, give or take one, so a list of two or three leaves some
   empty. Opening an empty one is a lie like any other.
 - Entries that differ only in case, in the width of a gap or in invisible characters are one entry,
-  spelled as the first was. Accents make a different entry.
+  spelled as the first was. Accents make a different entry. No list is refused for having such
+  twins, and the later ones are dropped without a word.
 - Any of Unicode's line breaks ends a line of a list. Lines that would look blank are skipped.
 - A list is refused, with exit code 1, if it can't be read, isn't UTF-8, has a control character
   other than white space, or has fewer than two different entries.

@@ -12,11 +12,15 @@ To play with a list of your own, put an entry on each line of a UTF-8 file:
     printf 'Tea\nCoffee\nCocoa\nLemonade\nCider\n' > drinks.txt
     tmp/main drinks.txt
 
+Entries that differ only in case, in the width of a gap or in invisible characters count as one, so
+only the first of "Weiß" and "Weiss" is kept. But letters from different alphabets stay apart even
+if they look alike, as a Latin "A" and a Cyrillic "А" do, and a guest can't tell which is hers.
+
 | Key | What it does |
 |-|-|
 | Tab | Allows one lie or two, before a game |
 | Enter | Starts the game, and steps through its ending |
-| 1 to 4 | Opens a drawer |
+| 1 to 4 | Opens a drawer. With a list that has those digits, press Enter first |
 | Letters, or / | Searches. Esc shows everything again |
 | Backspace, Ctrl-H | Erases the last character of the search |
 | ↑ ↓ PgUp PgDn | Scrolls |
@@ -24,8 +28,8 @@ To play with a list of your own, put an entry on each line of a UTF-8 file:
 | Ctrl-N, Ctrl-Q | Starts over, quits |
 
 If any entry has one of the digits 1 to 4, digits go into the search, as letters do. To open a
-drawer, press Enter and then its number. Any other character, Backspace or Esc goes back to
-searching.
+drawer, press Enter and then its number. After Enter, any other character, Backspace or Esc goes
+back to searching.
 
 At 80 by 24 the creatures need no searching or scrolling, which makes for the better trick.
 
@@ -65,8 +69,8 @@ tested. They take the claims of Stet's libraries on trust.
 ## What's only tested
 - The keys and screens. A simulated guest plays by reading the screen, and whole evenings are
   compared with a plain model of the rules. That covers the drawers' numbers, the card's name and
-  number, the ledger's words, when the Catalog accuses her between rounds, and that the keys of a
-  search don't disturb the game.
+  number, the ledger's words, when the Catalog accuses her between rounds, when a digit opens a
+  drawer, what the hints offer, and that the keys of a search don't disturb the game.
 - That scrolling reaches all of every entry, the whole name on the card and every round of the
   ledger, on terminals from 40 by 16 up. With the creatures, that a smaller terminal either has
   room for a whole game or says that it's too small.

@@ -81,6 +81,10 @@ test "no entry is lost or made up, and the first spelling is kept" (lines: List<
 
 test "an accent makes a different entry" { expect names("rose\nrosé") == ["rose", "rosé"] }
 
+test "ß counts as ss, but alphabets stay apart" {
+  expect names("Weiß\nWeiss\nA\n\u{410}").sorted() == ["A", "Weiß", "\u{410}"]
+}
+
 test "a list that offers no choice is refused" {
   expect names(each("", "\n\n", "fig", "fig\nFig\n")) fails :too_short
 }
