@@ -37,7 +37,8 @@ At 80 by 24 the creatures need no searching or scrolling, which makes for the be
 This is Ulam's game. The program counts, for each item, the lies that the guest would have told if
 it were hers, and fills the drawers so that every answer tells it about as much. The creatures take
 at most six rounds with one lie, and eight with two. src/game.stet has the reasoning,
-src/dealer.stet fills the drawers, and src/view.stet has the screens and keys.
+src/dealer.stet fills the drawers, and src/view.stet has the screens and keys. src/app.stet decides
+whether a key in a round is an answer or part of a search.
 
 ## What's proved
 For a list of any length, and any answers:
@@ -63,8 +64,8 @@ For a list of any length, and any answers:
   list would count as the same entry. Evening them out is only tested.
 
 The proofs stop short of the terminal: they cover what's worked out, and not which key asks for it
-or how it's drawn. That a typed character reaches the code that's proved, and nothing else, is only
-tested. They take the claims of Stet's libraries on trust.
+or how it's drawn. They take the claims of Stet's libraries on trust. That a typed character reaches
+the code that's proved, and nothing else, is only tested.
 
 ## What's only tested
 - The keys and screens. A simulated guest plays by reading the screen, and whole evenings are
