@@ -7,11 +7,14 @@ None.
 1. If I stay within my allowance of lies, it names my choice.
 2. In every round, my choice is in exactly one drawer, and so is every other item.
 3. An item is ruled out only when it would require too many lies.
-4. It points out every round in which I lied, and never one in which I told the truth.
-5. Whatever I answer, the game comes to an end.
-6. It learns only from the drawers that I open, and never from what I search for.
+4. Whichever card it draws or I show, its ledger marks every lie that I told and nothing else.
+5. Whatever I answer or deny, the game comes to an end.
+6. It learns only from the drawers that I open and the cards that I deny, and never from what I
+   search for or show.
 7. Typing any entry's name, from the start of a round, never gives an answer or takes one back,
    whatever the list.
+8. When it tries again, it names my choice if all my lies, false denials included, are within the
+   raised allowance.
 
 ## Other rules
 - There are four drawers, and items that are ruled out stay in them.
@@ -37,8 +40,26 @@ None.
 - With such a list, every round begins with digits being typed, even one that ← brings back, and the
   screen always says what a digit will do. After Enter she may still scroll, and a second Enter
   changes nothing. Space or Backspace goes back to searching even if the search is empty.
-- The hints offer ← only when it would take back an answer. A / with nothing after it counts as an
+- The hints offer ←, Tab and → only where they work. For ←, a / with nothing after it counts as an
   empty search.
-- Between rounds, the Catalog says that she has lied only if that's so whatever she chose.
-- The allowance carries over to the next game. Nothing is saved.
+- Between rounds, the Catalog says that she has lied only if that's so whatever she chose. A false
+  denial is a lie, so it always says so once it's trying again.
+- Tab and → work on the drawn card, on its ledger and on "No card fits", but not on "I have it."
+- After Tab, all her answers stand, and the rounds go on with the next number. If the heading has no
+  room for the raised allowance beside the title, the title gives way.
+- Taking back a Tab gives back the try, and returns to the screen where she pressed it.
+- A ledger has a line for each denial, in its place among the rounds, with the name cut short at 24
+  columns. Tab on "No card fits" has no line.
+- A summary lists the rounds in which she lied, and then says if she denied her own card. If it
+  would crowd out the ledger's lines, it scrolls with them.
+- The first lie beyond the allowance as it now stands ends "One too many!", and any later one ends
+  "A lie!"
+- The list that → opens begins with no search and its first entry marked. Whenever the text of the
+  search changes, the mark goes to the entry that's spelled in full, or else to the first match. An
+  entry with just the accents that she typed comes before one that has others.
+- In that list, ↑ and ↓ move the mark by an entry, and PgUp and PgDn by all but one of the entries in
+  view. It stops at the ends. With no match, Enter does nothing.
+- Esc goes from a shown card's ledger to the list as she left it, from a search (even an empty one)
+  to the whole list, and from there to the screen where she pressed →. Tab and ← do nothing there.
+- The next game has the allowance that was set on the opening screen. Nothing is saved.
 - Ctrl-Q exits with 0, and Ctrl-C with 130.
