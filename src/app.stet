@@ -34,8 +34,10 @@ spec fn is_set_up(game: Game, item_count: Int, allowance: Int) -> Bool {
 
 // Each earlier game has the answers before one of this game's rounds, and that round's drawers.
 spec fn led_to(earlier: [Frozen<Game>], game: Game) -> Bool {
-  earlier.size == game.rounds.size and every at, before in earlier {
-    before.rounds == game.rounds[..at] and before.stage == :asking(game.rounds[at].deal)
+  earlier.size == game.moves.size and every at, before in earlier {
+    before.moves == game.moves[..at]
+      and game.moves[at] is :answer(round)
+      and before.stage == :asking(round.deal)
   }
 }
 
@@ -53,7 +55,7 @@ pub fn App.switch_allowance(edit self) {
 }
 
 pub fn App.begin(edit self) {
-  claim @scene is :playing(game) and game.rounds.is_empty() and game.stage is :asking(_)
+  claim @scene is :playing(game) and game.moves.is_empty() and game.stage is :asking(_)
   claim @allowance == old @allowance and @revealed is :nothing_yet and @search == Search.new()
   claim terminates
   claim never panics
@@ -68,7 +70,7 @@ pub fn App.open(edit self, drawer: Drawer) {
   // What goes on record is the drawer that she opened, among those that she was being asked about.
   claim if old @scene is :playing(before) and before.stage is :asking(deal) {
     @scene is :playing(after)
-      and after.rounds == before.rounds + [Round { deal, opened: drawer }]
+      and after.moves == before.moves + [:answer(Round { deal, opened: drawer })]
       and @search == Search.new()
   } else {
     @scene == old @scene
@@ -100,11 +102,11 @@ pub fn App.can_take_back(self) -> Bool {
 // Brings back the last round, with its drawers as they were.
 pub fn App.take_back(edit self) {
   claim if old @scene is :playing(before)
-      and before.rounds.last() is some(last)
+      and before.moves.last() is some(:answer(last))
       and @revealed is :nothing_yet
       and (old @search).query.is_empty() {
     @scene is :playing(after)
-      and after.rounds == before.rounds[..before.rounds.size - 1]
+      and after.moves == before.moves[..before.moves.size - 1]
       and after.stage == :asking(last.deal)
       and @search == Search.new()
   } else {

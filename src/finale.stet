@@ -67,8 +67,8 @@ fn ledger(game: Game, item: Size) {
   ui.label("")
   cabinet.scroll_with_arrows(["ledger"])
   centered(ledger_width, :fill, () => {
-    ui.scroll_list("ledger", game.rounds.size, takes_focus: false, at => {
-      ui.styled_text(ledger_line(at + 1, game.rounds[at], item))
+    ui.scroll_list("ledger", game.rounds().size, takes_focus: false, at => {
+      ui.styled_text(ledger_line(at + 1, game.rounds()[at], item))
     })
   })
 }

@@ -1,9 +1,15 @@
-// The mind reading. All that it ever learns about the guest is which drawers she opens.
+// The mind reading. All that it ever learns about the guest is which drawers she opens, and
+// which cards she denies.
 import random { Rng }
 import ./dealer { SpareLies }
 import ./drawers { Deal, Drawer }
 
+// The allowance that's set before a game.
 pub type Allowance = Int where 1 <= it <= 2
+
+// Each time that the Catalog tries again, it allows one more lie.
+pub const max_retries = 2
+pub type RaisedAllowance = Int where 1 <= it <= 2 + max_retries
 
 pub data Round { deal: Frozen<Deal>, opened: Drawer }
 
@@ -15,25 +21,67 @@ pub fn Round.is_lie(self, item: Size) -> Bool {
   @deal.drawer_of[item] != @opened
 }
 
+// Something that the guest did. A retry denies the card that was drawn, if there was one.
+pub type Move = answer(Round) | retry(denied: Size?)
+
+pub fn Move.round(self) -> Round? {
+  if self is :answer(round) { round } else { none }
+}
+
+// Returns whether this move was a lie, if the guest chose `item`.
+pub fn Move.is_lie(self, item: Size) -> Bool {
+  claim result == is_untrue(self, item)
+
+  match self {
+    :answer(round) => round.is_lie(item)
+    :retry(denied) => denied == item
+  }
+}
+
 pub type Stage =
   | asking(Frozen<Deal>)
   | named(Size)
   | stumped  // Every item would require too many lies.
 
-// How many lies the guest has told, if she chose `item`.
-pub spec fn lies_told(rounds: [Round], item: Int) -> Int {
-  rounds.count(round => round.deal.drawer_of.get(item) != round.opened)
+pub fn Stage.card(self) -> Size? {
+  if self is :named(item) { item } else { none }
 }
 
+// A guest who chose `item` lies by opening a drawer that doesn't hold it, or by denying it.
+pub spec fn is_untrue(move: Move, item: Int) -> Bool {
+  match move {
+    :answer(round) => round.deal.drawer_of.get(item) != round.opened
+    :retry(denied) => denied is some(card) and card == item
+  }
+}
+
+// How many lies the guest has told, if she chose `item`.
+pub spec fn lies_told(moves: [Move], item: Int) -> Int {
+  moves.count(move => is_untrue(move, item))
+}
+
+pub spec fn retries(moves: [Move]) -> Int { moves.count(move => move is :retry(_)) }
+
 pub type Game {
-  pub readonly allowance: Allowance,
-  pub readonly rounds: List<Round>,
+  pub readonly allowance: RaisedAllowance,
+  pub readonly moves: List<Move>,
   pub readonly spare_lies: List<SpareLies>,  // for each item
   pub readonly stage: Stage,
 }
-  claim every round in @rounds { round.deal.drawer_of.size == @spare_lies.size }
-  claim every item, spare in @spare_lies { spare == @allowance - lies_told(@rounds, item) }
+  claim every move in @moves {
+    if move is :answer(round) { round.deal.drawer_of.size == @spare_lies.size }
+  }
+  claim every item, spare in @spare_lies { spare == @allowance - lies_told(@moves, item) }
   claim follows_from(@stage, @spare_lies)
+  claim retries(@moves) <= 2 and 1 <= @allowance - retries(@moves) <= 2
+  claim if @spare_lies.size >= 2 { has_runner_up(@spare_lies) }
+
+// One more lie would leave at least two items possible, so a retry always has something to ask.
+spec fn has_runner_up(spare_lies: [Int]) -> Bool {
+  any a in 0..spare_lies.size {
+    any b in 0..a { spare_lies[a] >= -1 and spare_lies[b] >= -1 }
+  }
+}
 
 // The game goes on for as long as two items are possible, and no longer.
 pub spec fn follows_from(stage: Stage, spare_lies: [Int]) -> Bool {
@@ -58,23 +106,23 @@ fn next_stage(spare_lies: [SpareLies], edit rng: Rng) -> Stage {
 
 pub fn Game.new(item_count: Size, allowance: Allowance, edit rng: Rng) -> Game {
   claim result.spare_lies.size == item_count and result.allowance == allowance
-  claim result.rounds.is_empty()
+  claim result.moves.is_empty()
 
   spare_lies = List.filled(item_count, SpareLies(allowance))
   stage = next_stage(spare_lies, edit rng)
-  Game { allowance, rounds: [], spare_lies, stage }
+  Game { allowance, moves: [], spare_lies, stage }
 }
 
 // Takes the guest's answer. It's ignored if the game is over.
 pub fn Game.open(edit self, opened: Drawer, edit rng: Rng) {
   claim @allowance == old @allowance and @spare_lies.size == (old @spare_lies).size
   claim if old @stage is :asking(deal) {
-    @rounds == old @rounds + [Round { deal, opened }]
+    @moves == old @moves + [Move.answer(Round { deal, opened })]
   } else {
     self == old self
   }
 
-  // Each answer uses up a chance, so no game goes on for ever.
+  // Each answer uses up a chance, and there are only two retries, so no game goes on for ever.
   claim if old @stage is :asking(_) { 0 <= chances(@spare_lies) < chances(old @spare_lies) }
 
   :asking(deal) = @stage else return
@@ -83,20 +131,54 @@ pub fn Game.open(edit self, opened: Drawer, edit rng: Rng) {
     if round.is_lie(item) { @spare_lies[item] -= 1 }
   }
 
-  @rounds.push(round)
+  @moves.push(:answer(round))
+  @stage = next_stage(@spare_lies, edit rng)
+}
+
+pub fn Game.rounds(self) -> List<Round> { @moves.filter_map(move => move.round()) }
+
+pub fn Game.retry_count(self) -> Size { @moves.count(move => move is :retry(_)) }
+
+pub fn Game.can_try_again(self) -> Bool {
+  @stage is not :asking(_) and @retry_count() < max_retries
+}
+
+// Allows one more lie, and denies the item that was named, if any. It's ignored unless the game is
+// over and has a retry left.
+pub fn Game.try_again(edit self, edit rng: Rng) {
+  claim @spare_lies.size == (old @spare_lies).size
+  claim if old @stage is not :asking(_) and retries(old @moves) < 2 {
+    @allowance == old @allowance + 1
+      and @moves == old @moves + [Move.retry((old @stage).card())]
+      and (@stage is :asking(_) or @spare_lies.size < 2)
+  } else {
+    self == old self
+  }
+
+  if not @can_try_again() { return }
+
+  // If the denied item is hers, the denial uses up the extra lie. So no item ever has more to spare
+  // than it began with, which the dealer relies on.
+  denied = @stage.card()
+  for item in 0..@spare_lies.size {
+    if denied != item { @spare_lies[item] += 1 }
+  }
+
+  @allowance += 1
+  @moves.push(:retry(denied))
   @stage = next_stage(@spare_lies, edit rng)
 }
 
 // Returns the rounds in which the guest lied, counting from 1, if she chose `item`.
 pub fn Game.lies(self, item: Size) -> List<Int> {
   require item < @spare_lies.size
-  claim every at, round in @rounds { result.has(at + 1) == round.is_lie(item) }
-  claim every number in result { 1 <= number <= @rounds.size }
-  claim result.size == lies_told(@rounds, item)
+  claim every at, round in @rounds() { result.has(at + 1) == round.is_lie(item) }
+  claim every number in result { 1 <= number <= @rounds().size }
+  claim result.size + @moves.count_of(:retry(item)) == lies_told(@moves, item)
   claim if @stage == :named(item) { result.size <= @allowance }
 
   var numbers = List<Int>()
-  for at, round in @rounds {
+  for at, round in @rounds() {
     if round.is_lie(item) { numbers.push(at + 1) }
   }
 
@@ -105,15 +187,16 @@ pub fn Game.lies(self, item: Size) -> List<Int> {
 
 // Returns whether the guest must have lied by now, whatever she chose.
 pub fn Game.has_caught_a_lie(self) -> Bool {
-  claim result == every item in 0..@spare_lies.size { lies_told(@rounds, item) > 0 }
+  claim result == every item in 0..@spare_lies.size { lies_told(@moves, item) > 0 }
 
   @spare_lies.all(spare => spare < @allowance)
 }
 
-// A guest who keeps to her allowance is never told of another item, or that nothing fits.
+// A guest who keeps to the allowance as it now stands, false denials and all, is never told of
+// another item, or that nothing fits.
 pub proof fn fair_guest_is_read_correctly(game: Game, choice: Size) {
   require choice < game.spare_lies.size
-  require lies_told(game.rounds, choice) <= game.allowance
+  require lies_told(game.moves, choice) <= game.allowance
 
   claim game.stage is :asking(_) or game.stage == :named(choice)
 }

@@ -18,8 +18,8 @@ fn play(
   while game.stage is :asking(deal) {
     [truth] = Drawer.all.filter(drawer => deal.contents(drawer).has(choice))
       else panic("her choice isn't in exactly one drawer")
-    shift = plan.first_where(lie => lie.round == game.rounds.size)?.shift else 0
-    if shift > 0 { lied_in.push(game.rounds.size) }
+    shift = plan.first_where(lie => lie.round == game.rounds().size)?.shift else 0
+    if shift > 0 { lied_in.push(game.rounds().size) }
     game.open(Drawer.all[(Int(truth) + shift) % 4], edit rng)
   }
 
@@ -59,7 +59,7 @@ test "a fair guest's choice is named, and her lies are found" (
   choice = Int(pick) % count
   (game, lied_in) = play(count, allowance, choice, lies[..each(0..=allowance)], seed)
   expect game.stage == :named(choice)
-  for at, round in game.rounds { expect round.is_lie(choice) == lied_in.has(at) }
+  for at, round in game.rounds() { expect round.is_lie(choice) == lied_in.has(at) }
   expect game.lies(choice) == lied_in.map(at => at + 1)
 }
 
@@ -82,7 +82,7 @@ test "a guest who opens only empty drawers stumps it" (allowance: Allowance, see
     game.open(empty, edit rng)
   }
 
-  expect game.stage is :stumped and game.rounds.size == allowance + 1
+  expect game.stage is :stumped and game.rounds().size == allowance + 1
 }
 
 test "an answer after the end changes nothing" {
@@ -90,4 +90,42 @@ test "an answer after the end changes nothing" {
   var game = copy finished, rng = random.new(0)
   game.open(each(Drawer.all), edit rng)
   expect game == finished
+}
+
+// She denies every card, even her own, for as long as she may. Her lies are counted as she goes.
+test "whenever her lies are within the raised allowance, her choice is named" (
+  count: ItemCount,
+  allowance: Allowance,
+  pick: u16,
+  lies: [Lie; 5],
+  seed: Int,
+) {
+  choice = Int(pick) % count
+  plan = lies[..each(0..=5)]
+  var rng = random.new(seed), told = 0, round = 0
+  var game = Game.new(count, allowance, edit rng)
+  for retry in 0..=2 {
+    expect game.stage is :asking(_) and game.allowance == allowance + retry
+    while game.stage is :asking(deal) {
+      shift = plan.first_where(lie => lie.round == round % 8)?.shift else 0
+      if shift > 0 { told += 1 }
+      game.open(Drawer.all[(Int(deal.drawer_of[choice]) + shift) % 4], edit rng)
+      round += 1
+    }
+
+    expect (game.stage == :named(choice)) == (told <= allowance + retry)
+    expect game.can_try_again() == (retry < 2)
+    if game.stage == :named(choice) { told += 1 }
+    game.try_again(edit rng)
+  }
+
+  expect game.stage is not :asking(_) and game.allowance == allowance + 2
+}
+
+test "a retry before the end changes nothing" {
+  var rng = random.new(0)
+  fresh = Game.new(10, 1, edit rng)
+  var game = copy fresh
+  game.try_again(edit rng)
+  expect game == fresh
 }

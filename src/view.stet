@@ -6,7 +6,7 @@ import ./cabinet { Front }
 import ./drawers { Deal, Drawer }
 import ./eye
 import ./finale
-import ./game { Allowance, Game }
+import ./game { Allowance, Game, RaisedAllowance }
 import ./look { Hint }
 
 // This runs again after every key or timer, so the state changes only inside a handler.
@@ -37,9 +37,11 @@ fn scene(edit app: App) {
   }
 }
 
-table times(lies: Allowance) -> Str {
+table times(lies: RaisedAllowance) -> Str {
   1 => "once"
   2 => "twice"
+  3 => "three times"
+  4 => "four times"
 }
 
 fn choosing(edit app: App) {
@@ -104,12 +106,12 @@ fn patter(game: Game) -> Str {
   if possible == 2 {
     "I can almost read the card."
   } else {
-    musings[game.rounds.size % musings.size]
+    musings[game.rounds().size % musings.size]
   }
 }
 
 fn asking(edit app: App, game: Game, deal: Deal) {
-  round = game.rounds.size + 1
+  round = game.rounds().size + 1
   hints = digit_hints(app)
     + search_hints(app)
     + take_back_hints(app)
@@ -187,7 +189,7 @@ table next_step(revealed: Reveal) -> Str {
 fn revealing(edit app: App, game: Game, item: Size) {
   entry = app.catalog.entries[item]
   hints = [Hint { key: "Enter", action: next_step(app.revealed) }] + take_back_hints(app)
-  look.page("After {game.rounds.size} rounds", hints, () => match app.revealed {
+  look.page("After {game.rounds().size} rounds", hints, () => match app.revealed {
     :nothing_yet => look.middle(() => {
       eye.staring()
       ui.text("I have it.", style: look.brass, align: :center)
@@ -205,7 +207,7 @@ fn revealing(edit app: App, game: Game, item: Size) {
 
 fn stumped(edit app: App, game: Game) {
   hints = [Hint { key: "Enter", action: "play again" }] + take_back_hints(app)
-  look.page("After {game.rounds.size} rounds", hints, () => look.middle(() => {
+  look.page("After {game.rounds().size} rounds", hints, () => look.middle(() => {
     eye.narrowed()
     ui.text("No card fits your answers.", style: look.brass, align: :center)
     ui.text("Whatever you chose, you lied more than {times(game.allowance)}.", align: :center)
