@@ -2,14 +2,15 @@
 import extra/term_ui as ui
 import extra/tui { Run, Style }
 import ./cabinet
-import ./catalog { Entry }
+import ./catalog { Catalog, Entry }
 import ./drawers { Drawer }
-import ./game { Game, Round }
+import ./game { Game, Round, is_untrue, lies_told }
 import ./look
 
 const accusing = Style { color: :red, bold: true }
 const card_width = 50
-const ledger_width = 62
+const ledger_width = 62  // unless a line needs more
+const denied_name_width = 24
 
 fn centered(width: Size, height: ui.Length, children: fn()) {
   ui.with_size(height: height, (columns, _) => {
@@ -26,11 +27,10 @@ pub fn whole_card(entry: Entry, item: Size) {
 }
 
 // The card above the ledger. She has read it by now, so it's cut short at half of the page.
-pub fn card_and_ledger(entry: Entry, game: Game, item: Size) {
+pub fn card_and_ledger(catalog: Catalog, game: Game, item: Size) {
   ui.with_size((_, rows) => {
-    centered(card_width, :at_most(rows.ceil_div(2)), () => card(entry, item))
-    ui.label("")
-    ledger(game, item)
+    centered(card_width, :at_most(rows.ceil_div(2)), () => card(catalog.entries[item], item))
+    ledger(catalog, game, item)
   })
 }
 
@@ -47,33 +47,79 @@ fn card(entry: Entry, item: Size) {
 }
 
 // Sums up the lies, which are given by their rounds' numbers.
-fn verdict(lies: [Int]) -> Text {
-  match lies {
-    [] => "You never lied. How disappointing."
-    [round] => "You lied in round {round}."
-    [first, second] => "You lied in rounds {first} and {second}."
-    else => panic("an item that needs three lies is never named")
+fn verdict(lies: [Int], has_denied_hers: Bool) -> Text {
+  var sentences = List<Text>()
+  if lies.last() is some(last) {
+    others = lies[..lies.size - 1].map(round => "{round}").join(", ")
+    rounds = if others.is_empty() { "round {last}" } else { "rounds {others} and {last}" }
+    sentences.push("You lied in {rounds}.")
   }
+
+  if has_denied_hers { sentences.push("You denied your own card.") }
+  if sentences.is_empty() { "You never lied. How disappointing." } else { sentences.join(" ") }
 }
 
-// Goes through the rounds, and shows which drawer she opened and which one held her choice.
-fn ledger(game: Game, item: Size) {
+// Goes through the whole game, and shows each lie that she told if `item` was her choice.
+fn ledger(catalog: Catalog, game: Game, item: Size) {
   lies = game.lies(item)
-  ui.text(
-    verdict(lies),
-    style: if lies.is_empty() { look.strong } else { accusing },
-    align: :center,
-  )
+  summary = Run {
+    text: verdict(lies, game.has_denied(item)),
+    style: if lies.is_empty() and not game.has_denied(item) { look.strong } else { accusing },
+  }
+
+  lines = ledger_lines(catalog, game, item)
+  width: Size = max(ledger_width, 2 + (lines.map(line => tui.row_width(line)).max() else 0))
+  ui.label("")
+  ui.styled_text([summary], align: :center)
   ui.label("")
   cabinet.scroll_with_arrows(["ledger"])
-  centered(ledger_width, :fill, () => {
-    ui.scroll_list("ledger", game.rounds().size, takes_focus: false, at => {
-      ui.styled_text(ledger_line(at + 1, game.rounds()[at], item))
-    })
+  centered(width, :fill, () => {
+    ui.scroll_list("ledger", lines.size, takes_focus: false, at => ui.styled_text(lines[at]))
   })
 }
 
-fn ledger_line(number: Int, round: Round, item: Size) -> List<Run> {
+fn ledger_lines(catalog: Catalog, game: Game, item: Size) -> List<List<Run>> {
+  claim result.count(line => accuses(line)) == lies_told(game.moves, item)
+
+  var lines = List<List<Run>>()
+  for at in 0..game.moves.size {
+    if ledger_line(catalog, game, at, item) is some(line) { lines.push(line) }
+  }
+
+  lines
+}
+
+spec fn accuses(line: [Run]) -> Bool {
+  line.last() is some(sentence) and sentence.style == accusing
+}
+
+// A retry that denied nothing has no line.
+fn ledger_line(catalog: Catalog, game: Game, at: Size, item: Size) -> List<Run>? {
+  claim (result is none) == (game.moves[at] is :retry(none))
+  claim (result is some(line) and accuses(line)) == is_untrue(game.moves[at], item)
+
+  accusation = if game.is_one_too_many(at, item) { "One too many!" } else { "A lie!" }
+  match game.moves[at] {
+    :answer(round) => {
+      number = 1 + game.moves[..at].count(move => move is :answer(_))
+      round_line(number, round, item, accusation)
+    }
+    :retry(some(denied)) => [denial_line(catalog.entries[denied], denied == item, accusation)]
+    :retry(none) => none
+  }
+}
+
+fn denial_line(denied: Entry, is_hers: Bool, accusation: Str) -> Run {
+  start = "You denied {tui.truncate(denied.name, denied_name_width)}"
+  if is_hers {
+    Run { text: "{start}, but it was yours. {accusation}", style: accusing }
+  } else {
+    Run { text: "{start}, and rightly.", style: look.muted }
+  }
+}
+
+// Shows which drawer she opened, and which one held her choice.
+fn round_line(number: Int, round: Round, item: Size, accusation: Str) -> List<Run> {
   // There's the round's number, a mark for each drawer, and then a sentence.
   claim result.size == 6 and every at, drawer in Drawer.all {
     result[1 + at].text
@@ -105,7 +151,7 @@ fn ledger_line(number: Int, round: Round, item: Size) -> List<Run> {
   opened = "  You opened {round.opened.number}"
   runs.push(
     if round.is_lie(item) {
-      Run { text: "{opened}, but it was in {holder.number}. A lie!", style: accusing }
+      Run { text: "{opened}, but it was in {holder.number}. {accusation}", style: accusing }
     } else {
       Run { text: "{opened}, and there it was.", style: look.muted }
     }
@@ -114,7 +160,10 @@ fn ledger_line(number: Int, round: Round, item: Size) -> List<Run> {
 }
 
 test verdict {
-  []     => "You never lied. How disappointing."
-  [4]    => "You lied in round 4."
-  [1, 8] => "You lied in rounds 1 and 8."
+  [], false        => "You never lied. How disappointing."
+  [4], false       => "You lied in round 4."
+  [1, 8], false    => "You lied in rounds 1 and 8."
+  [1, 2, 5], false => "You lied in rounds 1, 2 and 5."
+  [], true         => "You denied your own card."
+  [3, 4], true     => "You lied in rounds 3 and 4. You denied your own card."
 }

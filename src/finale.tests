@@ -1,4 +1,4 @@
-import ./catalog { Catalog }
+import random
 import ./creatures { creatures }
 import ./guest { Guest, Window, down, page_down, page_up, up }
 
@@ -199,4 +199,46 @@ test "a page of a tall card is more than a row" {
   expect not player.screen.contains("Morning")
   player.press(page_down)
   expect player.screen.contains("Morning")
+}
+
+// Returns how each line ends, for this item. She opens the second entry's drawer twice, denies it,
+// and then opens the first one's twice.
+fn endings_after_denial(list: Str, item: Size) -> List<Text> {
+  var rng = random.new(0)
+  var game = Game.new(2, 1, edit rng)
+  for claimed in [1, 0] {
+    while game.stage is :asking(deal) { game.open(deal.drawer_of[claimed], edit rng) }
+    if claimed == 1 { game.try_again(edit rng) }
+  }
+
+  ledger_lines(Catalog.from_list(list), game, item).map(line => {
+    text = line.map(run => run.text).join("")
+    if text.starts_with("Round") {
+      "{text[..7]} {text.words().list().last_items(2).join(" ")}"
+    } else {
+      text
+    }
+  })
+}
+
+test "a denial has its line among the rounds, and counts against the allowance" {
+  expect endings_after_denial("Coffee\nTea", 0) == [
+    "Round 1 A lie!",
+    "Round 2 A lie!",
+    "You denied Tea, and rightly.",
+    "Round 3 it was.",
+    "Round 4 it was.",
+  ]
+  expect endings_after_denial("Coffee\nTea", 1) == [
+    "Round 1 it was.",
+    "Round 2 it was.",
+    "You denied Tea, but it was yours. A lie!",
+    "Round 3 A lie!",
+    "Round 4 too many!",
+  ]
+}
+
+test "a long name is cut short in a denial, and the rest of the line is kept" {
+  expect endings_after_denial("Coffee\n{"茶".repeat(40)}", 1)[2]
+    == "You denied {"茶".repeat(11)}…, but it was yours. A lie!"
 }

@@ -185,6 +185,25 @@ pub fn Game.lies(self, item: Size) -> List<Int> {
   numbers
 }
 
+pub fn Game.has_denied(self, item: Size) -> Bool {
+  claim result == any move in @moves { move is :retry(_) and is_untrue(move, item) }
+
+  @moves.has(:retry(item))
+}
+
+// Returns whether this move was the first lie beyond the allowance as it now stands, if the guest
+// chose `item`.
+pub fn Game.is_one_too_many(self, at: Size, item: Size) -> Bool {
+  require at < @moves.size and item < @spare_lies.size
+  claim result
+    == (is_untrue(@moves[at], item) and lies_told(@moves[..at + 1], item) == @allowance + 1)
+
+  // It's never said of a guest who kept to her allowance.
+  claim if result { lies_told(@moves, item) > @allowance }
+
+  @moves[at].is_lie(item) and @moves[..at].count(move => move.is_lie(item)) == @allowance
+}
+
 // Returns whether the guest must have lied by now, whatever she chose.
 pub fn Game.has_caught_a_lie(self) -> Bool {
   claim result == every item in 0..@spare_lies.size { lies_told(@moves, item) > 0 }

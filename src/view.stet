@@ -199,7 +199,7 @@ fn revealing(edit app: App, game: Game, item: Size) {
       ui.text("You were thinking of", align: :center)
       finale.whole_card(entry, item)
     })
-    :lies => finale.card_and_ledger(entry, game, item)
+    :lies => finale.card_and_ledger(app.catalog, game, item)
   })
 
   if ui.is_pressed(:enter) { app.reveal_more() }
