@@ -3,7 +3,7 @@ import random { Rng }
 import extra/tui { Event }
 import ./catalog { Catalog }
 import ./drawers { Deal, Drawer }
-import ./game { Allowance, Game, Round }
+import ./game { Allowance, Game, Round, retries }
 import ./search { Search }
 
 pub type Scene = choosing | playing(Frozen<Game>)
@@ -11,33 +11,39 @@ pub type Scene = choosing | playing(Frozen<Game>)
 // How much has been given away, once a game has named an item. The host sets the pace.
 pub type Reveal = nothing_yet | card | lies
 
+// The game and the screen just before one of her moves.
+data Snapshot { game: Frozen<Game>, revealed: Reveal }
+
 pub type App {
   pub readonly catalog: Frozen<Catalog>,
   pub readonly allowance: Allowance = 1,
   pub readonly scene: Scene = :choosing,
   pub readonly revealed: Reveal = :nothing_yet,
   pub search: Search = Search.new(),
-  earlier: List<Frozen<Game>> = [],  // the game before each of its answers
+  earlier: List<Snapshot> = [],  // one for each of the game's moves
   rng: Rng,
 }
-  // A game is about the whole catalog, and allows the lies that the guest was offered.
+  // A game is about the whole catalog, and allows the lies that the guest was offered, and one more
+  // for each retry.
   claim match @scene {
     :choosing => @earlier.is_empty()
     :playing(game) => is_set_up(game, @catalog.entries.size, @allowance)
   }
-  claim every game in @earlier { is_set_up(game, @catalog.entries.size, @allowance) }
+  claim every before in @earlier { is_set_up(before.game, @catalog.entries.size, @allowance) }
   claim if @scene is :playing(game) { led_to(@earlier, game) }
 
 spec fn is_set_up(game: Game, item_count: Int, allowance: Int) -> Bool {
-  game.spare_lies.size == item_count and game.allowance == allowance
+  game.spare_lies.size == item_count and game.allowance == allowance + retries(game.moves)
 }
 
-// Each earlier game has the answers before one of this game's rounds, and that round's drawers.
-spec fn led_to(earlier: [Frozen<Game>], game: Game) -> Bool {
+// Each earlier game has the moves before one of this game's, and the drawers or the ending that she
+// was replying to.
+spec fn led_to(earlier: [Snapshot], game: Game) -> Bool {
   earlier.size == game.moves.size and every at, before in earlier {
-    before.moves == game.moves[..at]
-      and game.moves[at] is :answer(round)
-      and before.stage == :asking(round.deal)
+    before.game.moves == game.moves[..at] and match game.moves[at] {
+      :answer(round) => before.game.stage == :asking(round.deal) and before.revealed is :nothing_yet
+      :retry(denied) => before.game.stage is not :asking(_) and before.game.stage.card() == denied
+    }
   }
 }
 
@@ -84,12 +90,55 @@ pub fn App.open(edit self, drawer: Drawer) {
 
   :playing(game) = @scene else return
   if game.stage is not :asking(_) { return }
-  @earlier.push(game)
+  @earlier.push(Snapshot { game, revealed: :nothing_yet })
   var next = copy game.value
   next.open(drawer, edit @rng)
   @scene = :playing(Frozen.of(next))
 
   // The next person to look at the screen mustn't see what she searched for.
+  @search = Search.new()
+}
+
+// Whether she has been told how the game ended, with a card or with none.
+pub fn App.has_told_ending(self) -> Bool {
+  @scene is :playing(game) and match game.stage {
+    :asking(_) => false
+    :named(_) => @revealed is not :nothing_yet
+    :stumped => true
+  }
+}
+
+pub fn App.can_try_again(self) -> Bool {
+  @has_told_ending() and @scene is :playing(game) and game.can_try_again()
+}
+
+// Denies the card that was drawn, if any, and goes on with the rounds.
+pub fn App.try_again(edit self) {
+  claim if old @scene is :playing(before)
+      and (before.stage is :stumped
+        or before.stage is :named(_) and old @revealed is not :nothing_yet)
+      and retries(before.moves) < 2 {
+    @scene is :playing(after)
+      and after.moves == before.moves + [:retry(before.stage.card())]
+      and after.allowance == before.allowance + 1
+      and after.stage is :asking(_)
+      and @revealed is :nothing_yet
+      and @search == Search.new()
+  } else {
+    identical(self, old self)
+  }
+
+  claim @allowance == old @allowance
+  claim terminates
+  claim never panics
+
+  :playing(game) = @scene else return
+  if not @can_try_again() { return }
+  @earlier.push(Snapshot { game, revealed: @revealed })
+  var next = copy game.value
+  next.try_again(edit @rng)
+  @scene = :playing(Frozen.of(next))
+  @revealed = :nothing_yet
   @search = Search.new()
 }
 
@@ -99,24 +148,29 @@ pub fn App.can_take_back(self) -> Bool {
   not @earlier.is_empty() and @revealed is :nothing_yet and @search.query.is_empty()
 }
 
-// Brings back the last round, with its drawers as they were.
+// Brings back the last round with its drawers as they were, or the ending that she asked it to try
+// again from.
 pub fn App.take_back(edit self) {
   claim if old @scene is :playing(before)
-      and before.moves.last() is some(:answer(last))
-      and @revealed is :nothing_yet
+      and before.moves.last() is some(last)
+      and old @revealed is :nothing_yet
       and (old @search).query.is_empty() {
     @scene is :playing(after)
       and after.moves == before.moves[..before.moves.size - 1]
-      and after.stage == :asking(last.deal)
+      and match last {
+        :answer(round) => after.stage == :asking(round.deal) and @revealed is :nothing_yet
+        :retry(denied) => after.stage is not :asking(_) and after.stage.card() == denied
+      }
       and @search == Search.new()
   } else {
     identical(self, old self)
   }
 
-  claim @allowance == old @allowance and @revealed == old @revealed
+  claim @allowance == old @allowance
 
-  if @can_take_back() and @earlier.pop() is some(game) {
-    @scene = :playing(game)
+  if @can_take_back() and @earlier.pop() is some(before) {
+    @scene = :playing(before.game)
+    @revealed = before.revealed
     @search = Search.new()
   }
 }
@@ -180,13 +234,21 @@ pub fn App.handle(edit self, event: Event) -> Bool {
 }
 
 // All that can be done to an App, apart from searching.
-pub type Step = switch_allowance | begin | open(Drawer) | take_back | start_over | reveal_more
+pub type Step =
+  | switch_allowance
+  | begin
+  | open(Drawer)
+  | try_again
+  | take_back
+  | start_over
+  | reveal_more
 
 fn App.after(take self, step: Step) -> App {
   match step {
     :switch_allowance => @switch_allowance()
     :begin => @begin()
     :open(drawer) => @open(drawer)
+    :try_again => @try_again()
     :take_back => @take_back()
     :start_over => @start_over()
     :reveal_more => @reveal_more()
@@ -205,4 +267,14 @@ pub fn search_is_never_read(app: App, other_search: Search, step: Step) -> Proof
   one = app.after(step)
   other = App { ..app, search: other_search }.after(step)
   proof_only(identical(one, App { ..other, search: one.search }))
+}
+
+// Taking back a retry leaves the game and the screen as they were when she asked for it. Like the
+// one above, this is only here to be proved.
+pub fn retry_can_be_taken_back(app: App) -> ProofOnly<Bool> {
+  require app.can_try_again()
+  claim result
+
+  back = app.after(:try_again).after(:take_back)
+  proof_only(identical(back, App { ..app, search: back.search, rng: back.rng }))
 }

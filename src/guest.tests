@@ -21,6 +21,9 @@ pub fn numbers(count: Int) -> Catalog {
   Catalog.from_list(List.filled_by(count, at => "{at + 1}").join("\n"))
 }
 
+// Two drawers are empty in each of its rounds.
+pub fn coffee_and_tea() -> Catalog { Catalog.from_list("Coffee\nTea") }
+
 pub type Guest { pub app: App, pub session: ui.Session, pub screen: Text = "" }
 
 pub fn Guest.new(take catalog: Catalog, seed: Int = 0, size: (Int, Int) = (80, 24)) -> Guest {
@@ -106,9 +109,10 @@ pub fn Guest.find(self, name: Str) -> Int {
   @plates()[at].cut(' ').0.to_int() else panic("the drawer has no number")
 }
 
-// Answers until the questions stop, and lies in these rounds. Returns how many rounds there were.
-pub fn Guest.answer_all(edit self, name: Str, lie_in: [Int] = []) -> Int {
-  var rounds = 0
+// Answers until the questions stop, and lies in these rounds. Returns how many rounds there were,
+// counting those that were `played` already.
+pub fn Guest.answer_all(edit self, name: Str, lie_in: [Int] = [], played: Int = 0) -> Int {
+  var rounds = played
   while @screen.contains("Round {rounds + 1} ·") {
     rounds += 1
     truth = @find(name)
@@ -116,4 +120,36 @@ pub fn Guest.answer_all(edit self, name: Str, lie_in: [Int] = []) -> Int {
   }
 
   rounds
+}
+
+// Opens the drawer that holds each of these in turn, or an empty one for "".
+pub fn Guest.open_all(edit self, names: [Str]) {
+  for name in names {
+    empty = @drawers().find_where(words => words.is_empty())
+    @press("{if name.is_empty() { 1 + (empty else panic("none is empty")) } else { @find(name) }}")
+  }
+}
+
+// Returns the name on the card, which is its first line of writing.
+pub fn Guest.card(self) -> Text {
+  lines = @screen.cut_text("╭ No. ").1?.lines() else panic("there's no card: {@screen}")
+  inside = lines[1..].map(line => Text(line.replace("│", "").trim()))
+  inside.first_where(line => not line.is_empty()) else panic("the card is blank")
+}
+
+// Returns the lines below the card. Of a round's, it keeps just the number and any accusation.
+pub fn Guest.ledger(self) -> List<Text> {
+  lines = @screen.lines().map(line => line.trim())
+  lines.filter(line => line.starts_with("You ") or line.starts_with("Round ")).map(line => {
+    (start, some(sentences)) = line.cut_text(" [") else return Text(line)
+    Text("{start.trim()} {sentences.cut('.').1?.trim() else ""}".trim())
+  })
+}
+
+pub fn Guest.hints(self) -> Text { @screen.lines().last() else panic("the screen is blank") }
+
+pub fn Guest.expect_ignored(edit self, keys: Str) {
+  (app, screen) = (copy @app, copy @screen)
+  @press(keys)
+  expect @screen == screen and @app.scene == app.scene
 }

@@ -26,6 +26,7 @@ pub fn show(edit app: App) {
 fn scene(edit app: App) {
   if ui.is_pressed(:char('n'), mods: :ctrl) { app.start_over() }
   if ui.is_pressed(:left) { app.take_back() }
+  if app.can_try_again() and ui.is_pressed(:tab) { app.try_again() }
 
   match copy app.scene {
     :choosing => choosing(edit app)
@@ -158,6 +159,16 @@ fn take_back_hints(app: App) -> List<Hint> {
   if app.can_take_back() { [Hint { key: "←", action: "back" }] } else { [] }
 }
 
+// The ways to argue with an ending.
+fn dispute_hints(app: App, game: Game) -> List<Hint> {
+  retry = Hint {
+    key: "Tab",
+    action: if game.stage is :stumped { "try again" } else { "not my card" },
+  }
+
+  if app.can_try_again() { [retry] } else { [] }
+}
+
 fn with_matches(label: Str, app: App, count: Size) -> Text {
   if app.search.query.is_empty() { return label }
   "{label} · {count.with_noun("match", "matches")}"
@@ -188,7 +199,9 @@ table next_step(revealed: Reveal) -> Str {
 
 fn revealing(edit app: App, game: Game, item: Size) {
   entry = app.catalog.entries[item]
-  hints = [Hint { key: "Enter", action: next_step(app.revealed) }] + take_back_hints(app)
+  hints = [Hint { key: "Enter", action: next_step(app.revealed) }]
+    + dispute_hints(app, game)
+    + take_back_hints(app)
   look.page("After {game.rounds().size} rounds", hints, () => match app.revealed {
     :nothing_yet => look.middle(() => {
       eye.staring()
@@ -206,7 +219,8 @@ fn revealing(edit app: App, game: Game, item: Size) {
 }
 
 fn stumped(edit app: App, game: Game) {
-  hints = [Hint { key: "Enter", action: "play again" }] + take_back_hints(app)
+  hints =
+    [Hint { key: "Enter", action: "play again" }] + dispute_hints(app, game) + take_back_hints(app)
   look.page("After {game.rounds().size} rounds", hints, () => look.middle(() => {
     eye.narrowed()
     ui.text("No card fits your answers.", style: look.brass, align: :center)
