@@ -135,6 +135,32 @@ pub fn Catalog.search(self, items: [Size], query: Str) -> List<Size> {
   items.filter(item => @search_keys[item].contains(wanted))
 }
 
+// Returns where among `items` the name is that `query` spells in full. Like a search, it overlooks
+// accents, but not if another entry has just the ones that she typed.
+pub fn Catalog.find_spelled(self, items: [Size], query: Str) -> Size? {
+  require every item in items { item < @entries.size }
+  claim if result is some(at) {
+    at < items.size and search_key(@entries[items[at]].name) == search_key(query)
+  }
+
+  claim every item in items {
+    if search_key(@entries[item].name) == search_key(query) { result is not none }
+  }
+
+  claim every item in items {
+    if entry_key(@entries[item].name) == entry_key(query) {
+      result is some(at) and entry_key(@entries[items[at]].name) == entry_key(query)
+    }
+  }
+
+  wanted = search_key(query)
+  exact = items.find_where(item => {
+    @search_keys[item] == wanted and entry_key(@entries[item].name) == entry_key(query)
+  })
+
+  exact else items.find_where(item => @search_keys[item] == wanted)
+}
+
 pub fn Catalog.all_items(self) -> List<Size> {
   claim result == range_list(0, @entries.size)
 
