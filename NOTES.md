@@ -57,8 +57,10 @@ None.
 - The list that → opens begins with no search and its first entry marked. Whenever the text of the
   search changes, the mark goes to the entry that's spelled in full, or else to the first match. An
   entry with just the accents that she typed comes before one that has others.
-- In that list, ↑ and ↓ move the mark by an entry, and PgUp and PgDn by all but one of the entries in
-  view. It stops at the ends. With no match, Enter does nothing.
+- In that list, ↑ and ↓ move the mark by an entry, and it stops at the ends. With no match, Enter
+  does nothing. The entries are in columns if they all fit, and then PgUp and PgDn go to the ends.
+  Otherwise they're in one column, and a page is as many as fill all but one row, or at least one.
+  Of an entry that's taller than the list, only the start can be seen, but a search finds any of it.
 - Esc goes from a shown card's ledger to the list as she left it, from a search (even an empty one)
   to the whole list, and from there to the screen where she pressed →. Tab and ← do nothing there.
 - The next game has the allowance that was set on the opening screen. Nothing is saved.

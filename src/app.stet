@@ -4,6 +4,7 @@ import extra/tui { Event }
 import ./catalog { Catalog }
 import ./drawers { Deal, Drawer }
 import ./game { Allowance, Game, Round, retries }
+import ./picker { Picker }
 import ./search { Search }
 
 pub type Scene = choosing | playing(Frozen<Game>)
@@ -20,6 +21,7 @@ pub type App {
   pub readonly scene: Scene = :choosing,
   pub readonly revealed: Reveal = :nothing_yet,
   pub search: Search = Search.new(),
+  pub picker: Picker? = none,    // covers the ending while she shows her own card
   earlier: List<Snapshot> = [],  // one for each of the game's moves
   rng: Rng,
 }
@@ -63,12 +65,14 @@ pub fn App.switch_allowance(edit self) {
 pub fn App.begin(edit self) {
   claim @scene is :playing(game) and game.moves.is_empty() and game.stage is :asking(_)
   claim @allowance == old @allowance and @revealed is :nothing_yet and @search == Search.new()
+  claim @picker is none
   claim terminates
   claim never panics
 
   @scene = :playing(Frozen.of(Game.new(@catalog.entries.size, @allowance, edit @rng)))
   @earlier.clear()
   @revealed = :nothing_yet
+  @picker = none
   @search = Search.new()
 }
 
@@ -99,9 +103,9 @@ pub fn App.open(edit self, drawer: Drawer) {
   @search = Search.new()
 }
 
-// Whether she has been told how the game ended, with a card or with none.
-pub fn App.has_told_ending(self) -> Bool {
-  @scene is :playing(game) and match game.stage {
+// Whether the screen says how the game ended, with a card or with none.
+pub fn App.is_showing_ending(self) -> Bool {
+  @picker is none and @scene is :playing(game) and match game.stage {
     :asking(_) => false
     :named(_) => @revealed is not :nothing_yet
     :stumped => true
@@ -109,7 +113,7 @@ pub fn App.has_told_ending(self) -> Bool {
 }
 
 pub fn App.can_try_again(self) -> Bool {
-  @has_told_ending() and @scene is :playing(game) and game.can_try_again()
+  @is_showing_ending() and @scene is :playing(game) and game.can_try_again()
 }
 
 // Denies the card that was drawn, if any, and goes on with the rounds.
@@ -117,6 +121,7 @@ pub fn App.try_again(edit self) {
   claim if old @scene is :playing(before)
       and (before.stage is :stumped
         or before.stage is :named(_) and old @revealed is not :nothing_yet)
+      and old @picker is none
       and retries(before.moves) < 2 {
     @scene is :playing(after)
       and after.moves == before.moves + [:retry(before.stage.card())]
@@ -142,10 +147,20 @@ pub fn App.try_again(edit self) {
   @search = Search.new()
 }
 
+// Lists the catalog, so that she can show her own card.
+pub fn App.open_picker(edit self) {
+  claim identical(self, App { ..old self, picker: @picker })
+
+  if @is_showing_ending() { @picker = Picker.new(@catalog) }
+}
+
 // A slip of the finger needn't cost a lie, so long as the card hasn't been drawn. During a search,
 // she may only mean to correct that.
 pub fn App.can_take_back(self) -> Bool {
-  not @earlier.is_empty() and @revealed is :nothing_yet and @search.query.is_empty()
+  not @earlier.is_empty()
+    and @revealed is :nothing_yet
+    and @search.query.is_empty()
+    and @picker is none
 }
 
 // Brings back the last round with its drawers as they were, or the ending that she asked it to try
@@ -154,6 +169,7 @@ pub fn App.take_back(edit self) {
   claim if old @scene is :playing(before)
       and before.moves.last() is some(last)
       and old @revealed is :nothing_yet
+      and old @picker is none
       and (old @search).query.is_empty() {
     @scene is :playing(after)
       and after.moves == before.moves[..before.moves.size - 1]
@@ -177,9 +193,11 @@ pub fn App.take_back(edit self) {
 
 pub fn App.start_over(edit self) {
   claim @scene is :choosing and @allowance == old @allowance and not @search.is_active()
+  claim @picker is none
 
   @earlier.clear()
   @scene = :choosing
+  @picker = none
   @search = Search.new()
 }
 
@@ -233,12 +251,13 @@ pub fn App.handle(edit self, event: Event) -> Bool {
   @search.handle(event)
 }
 
-// All that can be done to an App, apart from searching.
+// All that can be done to an App, apart from searching and picking.
 pub type Step =
   | switch_allowance
   | begin
   | open(Drawer)
   | try_again
+  | open_picker
   | take_back
   | start_over
   | reveal_more
@@ -249,6 +268,7 @@ fn App.after(take self, step: Step) -> App {
     :begin => @begin()
     :open(drawer) => @open(drawer)
     :try_again => @try_again()
+    :open_picker => @open_picker()
     :take_back => @take_back()
     :start_over => @start_over()
     :reveal_more => @reveal_more()

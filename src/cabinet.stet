@@ -4,6 +4,8 @@ import extra/term_ui as ui
 import extra/tui { Frame, Run, Style }
 import ./catalog { Catalog }
 
+const mark_width = 2
+
 // One drawer on the screen. It scrolls back to its top when its `id` changes.
 pub data Front { id: Text, label: Text, style: Style, items: List<Size> }
 
@@ -65,9 +67,88 @@ pub fn show(catalog: Catalog, fronts: [Front]) {
 
     for pair in fronts.chunks(2) {
       ui.row(height: :fill, () => {
-        for front in pair { drawer(catalog, front) }
+        for front in pair {
+          drawer(front, (columns, rows) => names(catalog, front, columns, rows))
+        }
       })
     }
+  })
+}
+
+// Draws one drawer, with the name at position `mark` marked and in view. When a key asks to move
+// the mark, it calls `move_mark` with the distance.
+pub fn show_marked(catalog: Catalog, front: Front, mark: Size, move_mark: fn(Int)) {
+  drawer(front, (width, height) => {
+    count = front.items.size
+    grid = Grid.new(count, catalog.widest_name + mark_width, width, height)
+    wraps = catalog.widest_name + mark_width >= width  // The last column is left for a scrollbar.
+    all_fit = grid.reads_down and not wraps
+
+    _ = ui.visible_items(front.id)  // This keeps the scrollbar up to date, as below.
+    for (arrow, page, step) in [(tui.Key.down, tui.Key.page_down, 1), (:up, :page_up, -1)] {
+      if ui.is_pressed(arrow) { move_mark(step) }
+      if ui.is_pressed(page) {
+        names_passed = if all_fit {
+          count
+        } else {
+          page_size(catalog, front, mark, step, width, height)
+        }
+
+        move_mark(step * names_passed)
+      }
+    }
+
+    // Names that don't all fit go in one column, so that the next one is always below the mark.
+    if all_fit {
+      for row in 0..grid.rows {
+        ui.row(() => {
+          for at in grid.positions(row, count) {
+            ui.column(
+              width: :fixed(grid.cell_width),
+              () => marked_name(catalog, front, at, at == mark, wraps),
+            )
+          }
+        })
+      }
+    } else {
+      _ = ui.list(
+        front.id,
+        count,
+        mark,
+        takes_focus: false,
+        at => marked_name(catalog, front, at, at == mark, wraps),
+      )
+    }
+  })
+}
+
+// Returns how many names beyond the mark fill all but one row, so that a page skips none unseen.
+// It's at least one. `step` is 1 for those below it, and -1 for those above.
+fn page_size(
+  catalog: Catalog,
+  front: Front,
+  mark: Size,
+  step: Int,
+  width: Size,
+  height: Size,
+) -> Int {
+  var count = 0, rows = 0
+  while front.items.get(mark + step * (count + 1)) is some(item) {
+    rows += tui.wrap(
+      [Run { text: catalog.entries[item].name }],
+      max(width - mark_width - 1, 1),
+    ).size
+    if rows >= height { break }
+    count += 1
+  }
+
+  max(count, 1)
+}
+
+fn marked_name(catalog: Catalog, front: Front, at: Size, is_marked: Bool, wraps: Bool) {
+  ui.row(() => {
+    ui.label(if is_marked { "► " } else if wraps { "• " } else { "  " }, style: front.style)
+    ui.text(catalog.entries[front.items[at]].name, style: Style { bold: is_marked }, width: :fill)
   })
 }
 
@@ -84,7 +165,8 @@ fn scroll_all(lists: [Text], rows: Int) {
   for list in lists { ui.scroll_by(list, rows) }
 }
 
-fn drawer(catalog: Catalog, front: Front) {
+// Calls `inside` with the width and height that are left between the edges.
+fn drawer(front: Front, inside: fn(Size, Size)) {
   ui.column(width: :fill, height: :fill, () => {
     plate = Run {
       text: " {front.label} ",
@@ -94,7 +176,7 @@ fn drawer(catalog: Catalog, front: Front) {
     edge("╭", plate, "╮", front.style)
     ui.row(height: :fill, () => {
       side(2, front.style)
-      ui.with_size((width, height) => names(catalog, front, width, height))
+      ui.with_size((width, height) => inside(width, height))
       side(1, front.style)
     })
 

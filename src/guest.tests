@@ -8,6 +8,7 @@ import ./view
 pub const up = "\x1b[A"
 pub const down = "\x1b[B"
 pub const left = "\x1b[D"
+pub const right = "\x1b[C"
 pub const page_up = "\x1b[5~"
 pub const page_down = "\x1b[6~"
 pub const ctrl_h = "\x08"
@@ -144,6 +145,13 @@ pub fn Guest.ledger(self) -> List<Text> {
     (start, some(sentences)) = line.cut_text(" [") else return Text(line)
     Text("{start.trim()} {sentences.cut('.').1?.trim() else ""}".trim())
   })
+}
+
+// Returns the first word after the mark, of which there has to be just one.
+pub fn Guest.marked(self) -> Text {
+  expect @screen.count("►") == 1
+  word = @screen.cut_text("►").1?.words().first() else panic("nothing follows the mark")
+  word.trim_suffix("│").trim_suffix("┃")
 }
 
 pub fn Guest.hints(self) -> Text { @screen.lines().last() else panic("the screen is blank") }

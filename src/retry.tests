@@ -54,7 +54,9 @@ test "a guest who denies her own card is shown it again, twice at most" {
   guest.open_all(["Tea"])
   for _ in 0..2 {
     guest.press("\r")
-    expect guest.card() == "Tea" and not guest.hints().contains("Tab")
+    expect guest.card() == "Tea"
+      and not guest.hints().contains("Tab")
+      and guest.hints().contains("→")
     guest.expect_ignored("\t")
   }
 }

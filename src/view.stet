@@ -8,6 +8,8 @@ import ./eye
 import ./finale
 import ./game { Allowance, Game, RaisedAllowance }
 import ./look { Hint }
+import ./picker { Picker }
+import ./search { Search }
 
 // This runs again after every key or timer, so the state changes only inside a handler.
 pub fn show(edit app: App) {
@@ -27,9 +29,11 @@ fn scene(edit app: App) {
   if ui.is_pressed(:char('n'), mods: :ctrl) { app.start_over() }
   if ui.is_pressed(:left) { app.take_back() }
   if app.can_try_again() and ui.is_pressed(:tab) { app.try_again() }
+  if app.is_showing_ending() and ui.is_pressed(:right) { app.open_picker() }
 
   match copy app.scene {
     :choosing => choosing(edit app)
+    :playing(game) if app.picker is not none => showing_her_card(edit app, game)
     :playing(game) => match game.stage {
       :asking(deal) => asking(edit app, game, deal)
       :named(item) => revealing(edit app, game, item)
@@ -61,12 +65,12 @@ fn choosing(edit app: App) {
     cabinet.show(app.catalog, [
       Front {
         id: "catalog {app.search.query}",
-        label: with_matches("Catalog", app, items.size),
+        label: with_matches("Catalog", app.search, items.size),
         style: look.brass,
         items,
       },
     ])
-    search_line(app)
+    search_line(app.search, prompt(app))
   })
 
   if ui.is_pressed(:tab) { app.switch_allowance() }
@@ -129,14 +133,14 @@ fn asking(edit app: App, game: Game, deal: Deal) {
       items = app.listing(deal, drawer)
       Front {
         id: "round {round} drawer {drawer.number} {app.search.query}",
-        label: with_matches("{drawer.number}", app, items.size),
+        label: with_matches("{drawer.number}", app.search, items.size),
         style: Style { ..look.drawer_style(drawer), dim: items.is_empty() },
         items,
       }
     })
 
     cabinet.show(app.catalog, fronts)
-    search_line(app)
+    search_line(app.search, prompt(app))
   })
 
   if ui.is_pressed(:enter) { app.search.finish() }
@@ -166,19 +170,21 @@ fn dispute_hints(app: App, game: Game) -> List<Hint> {
     action: if game.stage is :stumped { "try again" } else { "not my card" },
   }
 
-  if app.can_try_again() { [retry] } else { [] }
+  if not app.is_showing_ending() { return [] }
+  own_card = Hint { key: "→", action: "show mine" }
+  if app.can_try_again() { [retry, own_card] } else { [own_card] }
 }
 
-fn with_matches(label: Str, app: App, count: Size) -> Text {
-  if app.search.query.is_empty() { return label }
+fn with_matches(label: Str, search: Search, count: Size) -> Text {
+  if search.query.is_empty() { return label }
   "{label} · {count.with_noun("match", "matches")}"
 }
 
-fn search_line(app: App) {
-  if app.search.is_active() {
-    ui.label(" Search: {app.search.query}{if app.search.mode is :typing { "▏" } else { "" }}")
+fn search_line(search: Search, invitation: Str) {
+  if search.is_active() {
+    ui.label(" Search: {search.query}{if search.mode is :typing { "▏" } else { "" }}")
   } else {
-    ui.label(" {prompt(app)}", style: look.muted)
+    ui.label(" {invitation}", style: look.muted)
   }
 }
 
@@ -228,4 +234,60 @@ fn stumped(edit app: App, game: Game) {
   }))
 
   if ui.is_pressed(:enter) { app.start_over() }
+}
+
+// She picks her card from the catalog, and reads the ledger for it. The game is only read.
+fn showing_her_card(edit app: App, game: Game) {
+  invitation = Text(prompt(app))
+  edit picker = app.picker else return
+  if picker.shown is some(item) {
+    hints = [Hint { key: "Enter", action: "play again" }, Hint { key: "Esc", action: "back" }]
+    look.page("After {game.rounds().size} rounds", hints, () => {
+      ui.text("So you say it was", align: :center)
+      finale.card_and_ledger(picker.catalog, game, item)
+    })
+
+    if ui.is_pressed(:escape) { picker.return_to_list() }
+    if ui.is_pressed(:enter) { app.start_over() }
+  } else {
+    picking(edit picker, invitation)
+    if not picker.search.is_active() and ui.is_pressed(:escape) {
+      app.picker = none
+      return
+    }
+
+    ui.on_event(event => picker.handle(event))
+  }
+}
+
+fn picking(edit picker: Picker, invitation: Str) {
+  look.page("{picker.catalog.entries.size.with_commas()} cards", picker_hints(picker), () => {
+    ui.label(" Show me yours, then.", style: look.strong)
+    front = Front {
+      id: "picker {picker.search.query}",
+      label: with_matches("Catalog", picker.search, picker.listed.size),
+      style: look.brass,
+      items: picker.listed.value,
+    }
+
+    cabinet.show_marked(
+      copy picker.catalog,
+      front,
+      picker.mark,
+      distance => picker.move_mark(distance),
+    )
+    search_line(picker.search, invitation)
+  })
+
+  if ui.is_pressed(:enter) { picker.show_marked() }
+}
+
+fn picker_hints(picker: Picker) -> List<Hint> {
+  var hints = List<Hint>()
+  if not picker.listed.is_empty() {
+    hints = [Hint { key: "Enter", action: "this one" }, Hint { key: "↑↓", action: "move" }]
+  }
+
+  if picker.search.is_active() { return hints + [Hint { key: "Esc", action: "show all" }] }
+  hints + [Hint { key: "/", action: "search" }, Hint { key: "Esc", action: "back" }]
 }
