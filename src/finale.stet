@@ -69,12 +69,25 @@ fn ledger(catalog: Catalog, game: Game, item: Size) {
 
   lines = ledger_lines(catalog, game, item)
   width: Size = max(ledger_width, 2 + (lines.map(line => tui.row_width(line)).max() else 0))
-  ui.label("")
-  ui.styled_text([summary], align: :center)
-  ui.label("")
   cabinet.scroll_with_arrows(["ledger"])
-  centered(width, :fill, () => {
-    ui.scroll_list("ledger", lines.size, takes_focus: false, at => ui.styled_text(lines[at]))
+  ui.with_size((columns, rows) => {
+    // The summary stays put if that leaves room for any one line, beside a scrollbar. Otherwise it
+    // scrolls with them.
+    tallest = lines.map(line => tui.wrap(line, max(columns - 1, 1)).size).max() else 0
+    is_roomy = tui.wrap([summary], columns).size + 2 + tallest <= rows
+    if is_roomy {
+      ui.column(padding: (0, 1), () => ui.styled_text([summary], align: :center))
+    }
+
+    scrolling = if is_roomy { lines } else { [[summary]] + lines }
+    centered(width, :fill, () => {
+      ui.scroll_list(
+        "ledger",
+        scrolling.size,
+        takes_focus: false,
+        at => ui.styled_text(scrolling[at]),
+      )
+    })
   })
 }
 

@@ -1,6 +1,6 @@
 import random
 import ./creatures { creatures }
-import ./guest { Guest, Window, down, page_down, page_up, up }
+import ./guest { Guest, Window, down, numbers, page_down, page_up, right, up }
 
 // What a guest remembers of a round: the drawer that she saw her choice in, and the one she opened.
 data Memory { holder: Int, opened: Int }
@@ -241,4 +241,68 @@ test "a denial has its line among the rounds, and counts against the allowance" 
 test "a long name is cut short in a denial, and the rest of the line is kept" {
   expect endings_after_denial("Coffee\n{"茶".repeat(40)}", 1)[2]
     == "You denied {"茶".repeat(11)}…, but it was yours. A lie!"
+}
+
+// Opens a drawer that doesn't hold `word`.
+fn lie_about(edit player: Guest, word: Str) -> Memory {
+  player.press("/{word}\r")
+  holder = 1 + (player.rummage(down).find_where(words => words.has(word)) else panic("it's lost"))
+  player.press("{holder % 4 + 1}")
+  Memory { holder, opened: holder % 4 + 1 }
+}
+
+// She lies in every round and denies every card, which makes for the longest summary. Then she
+// shows her own.
+fn expect_room_to_argue(take catalog: Catalog, choice: Str, size: (Int, Int), seed: Int) {
+  var player = Guest.new(catalog, seed, size), memories = List<Memory>(), denials = List<Text>()
+  player.press("\t\r")
+  for times in ["twice", "three times", "four times"] {
+    while player.screen.contains("Open the drawer") {
+      heading = "Round {memories.size + 1} · you may lie {times} in all"
+      expect times == "twice" or prose(player.screen).contains(heading)
+      memories.push(lie_about(edit player, choice))
+    }
+
+    has_card = player.screen.contains("I have it.")
+    if has_card {
+      player.press("\r")
+      card = player.card()
+      player.press("\r")
+      expect player.card() == card
+        and never_seen(edit player, down, ["Round {memories.size} ["]) == []
+      if times != "four times" { denials.push("You denied {card}, and rightly.") }
+    } else {
+      expect prose(player.screen).contains("you lied more than {times}.")
+    }
+
+    expect prose(player.screen).contains("→ show mine")
+      and prose(player.screen).ends_with("^Q quit")
+    expect player.screen.contains("Tab") == (times != "four times")
+    player.press("\t")
+  }
+
+  player.press("{right}{choice}")
+  expect player.marked() == choice and prose(player.screen).ends_with("^Q quit")
+  player.press("\r")
+  expect player.screen.contains("So you say it was") and player.card() == choice
+  expect player.screen.contains("You lied in rounds 1,")
+
+  var lines = true_ledger(memories)
+  lines[4] = lines[4].replace("A lie!", "One too many!")
+  expect never_seen(edit player, down, lines + denials) == []
+
+  // A summary that's taller than its place is read a row at a time.
+  var words = Set<Text>()
+  player.scroll(up, seen => words.extend(prose(seen.screen).words().map(word => Text(word))))
+  for number in 1..memories.size - 1 { expect words.has("{number},") }
+}
+
+test "the shortest terminal of each width has room to deny cards and show her own" {
+  columns = each(24, 25, 31, 39, 40, 42, 43, 55, 67, 68, 79, 80)
+  rows = if columns < 40 { 20 } else if columns < 80 { 14 } else { 11 }
+  expect_room_to_argue(creatures(), "Otter", (columns, rows), columns)
+}
+
+test "the smallest terminals have room for the long games of a long list" {
+  expect_room_to_argue(numbers(5000), "5000", each((80, 11), (40, 14), (24, 20)), 0)
 }

@@ -32,21 +32,33 @@ pub table drawer_style(drawer: Drawer) -> Style {
 // A key, and what it does on this screen.
 pub data Hint { key: Text, action: Text }
 
-// A screen, with the title and `status` above it and the hints below.
-pub fn page(status: Str, hints: [Hint], body: fn()) {
+// A screen, with the title and `status` above it and the hints below. A narrow terminal cuts the
+// status short, unless it `is_news`.
+pub fn page(status: Str, hints: [Hint], is_news: Bool = false, body: fn()) {
   ui.with_size((columns, rows) => {
     margins: (Size, Size) = (max(columns - max_columns, 0) / 2, max(rows - max_rows, 0) / 2)
     ui.column(height: :fill, padding: margins, () => {
-      ui.row(gap: 2, padding: (1, 0), () => {
-        ui.label("THE CATALOG READS MINDS", style: brass)
-        ui.label(status, align: :right, width: :fill)
-      })
-
-      ui.separator()
+      heading(status, is_news, columns - 2)
       ui.column(height: :fill, () => body())
       hint_line(hints)
     })
   })
+}
+
+// This always takes two rows. News takes the title's place if it has to, and then the rule's.
+fn heading(status: Str, is_news: Bool, room: Int) {
+  title = "THE CATALOG READS MINDS"
+  needed = if is_news { tui.display_width(status) } else { 0 }
+  if is_news and title.size + 2 + needed > room {
+    ui.column(padding: (1, 0), () => ui.text(status))
+  } else {
+    ui.row(gap: 2, padding: (1, 0), () => {
+      ui.label(title, style: brass)
+      ui.label(status, align: :right, width: :fill)
+    })
+  }
+
+  if needed <= room { ui.separator() }
 }
 
 // Puts the children halfway down the page.

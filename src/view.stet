@@ -121,7 +121,8 @@ fn asking(edit app: App, game: Game, deal: Deal) {
     + search_hints(app)
     + take_back_hints(app)
     + [Hint { key: "^N", action: "new game" }]
-  look.page("Round {round} · you may lie {times(game.allowance)} in all", hints, () => {
+  status = "Round {round} · you may lie {times(game.allowance)} in all"
+  look.page(status, hints, is_news: game.retry_count() > 0, () => {
     ui.column(padding: (1, 0), () => {
       ui.styled_text([
         Run { text: "Open the drawer that holds your choice.  ", style: look.strong },
