@@ -154,8 +154,13 @@ pub fn Catalog.find_spelled(self, items: [Size], query: Str) -> Size? {
   }
 
   wanted = search_key(query)
+  spelling = entry_key(query)
+  prove every item, entry in @entries {
+    if entry_key(entry.name) == spelling { @search_keys[item] == wanted }
+  }
+
   exact = items.find_where(item => {
-    @search_keys[item] == wanted and entry_key(@entries[item].name) == entry_key(query)
+    @search_keys[item] == wanted and entry_key(@entries[item].name) == spelling
   })
 
   exact else items.find_where(item => @search_keys[item] == wanted)

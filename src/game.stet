@@ -177,12 +177,27 @@ pub fn Game.lies(self, item: Size) -> List<Int> {
   claim result.size + @moves.count_of(:retry(item)) == lies_told(@moves, item)
   claim if @stage == :named(item) { result.size <= @allowance }
 
+  rounds = @rounds()
   var numbers = List<Int>()
-  for at, round in @rounds() {
+  for at, round in rounds {
+    invariant numbers.size == false_answers(rounds[..at], item)
+
     if round.is_lie(item) { numbers.push(at + 1) }
   }
 
+  proof lies_are_answers_or_denials(@moves, item)
   numbers
+}
+
+spec fn false_answers(rounds: [Round], item: Int) -> Int {
+  rounds.count(round => round.deal.drawer_of.get(item) != round.opened)
+}
+
+proof fn lies_are_answers_or_denials(moves: [Move], item: Size) {
+  claim lies_told(moves, item)
+    == false_answers(moves.filter_map(move => move.round()), item) + moves.count_of(:retry(item))
+
+  if not moves.is_empty() { lies_are_answers_or_denials(moves[..moves.size - 1], item) }
 }
 
 pub fn Game.has_denied(self, item: Size) -> Bool {
