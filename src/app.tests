@@ -1,6 +1,6 @@
 // Whole evenings on the screen, beside a plain model that's written from the spec. The model knows
 // only the keys that were pressed, and what the drawers were seen to hold.
-import ./guest { Guest, ctrl_h, down, left }
+import ./guest { Guest, ctrl_h, down, left, right, up }
 
 const drinks = ["ale", "cider", "cocoa", "gin", "mead", "milk", "port", "rum", "tea"]
 
@@ -15,6 +15,8 @@ type Move =
   | tab
   | back
   | restart
+  | show_mine
+  | arrow(is_down: Bool)
   | browse(DrinkIndex)  // searches and scrolls, and then shows everything again
 
 type DrinkIndex = Int where 0 <= it < 9
@@ -22,12 +24,25 @@ type DrinkCount = Int where 2 <= it <= 9
 
 data Answer { drawers: List<List<Text>>, opened: Drawer }
 
+// She pressed Tab after so many answers, and so many Enters since they ended.
+data Retry { answers: Int, denied: Text?, enters_since_end: Int }
+
+// The list that → opens.
+data Showing {
+  query: Text = "",
+  is_searching: Bool = false,
+  mark: Int = 0,
+  is_on_ledger: Bool = false,
+}
+
 data Model {
   names: List<Text>,
   has_digits: Bool = false,
   allowance: Int = 1,
   is_playing: Bool = false,
   answers: List<Answer> = [],
+  retries: List<Retry> = [],
+  showing: Showing? = none,
   enters_since_end: Int = 0,
   drawers: List<List<Text>> = [],  // as they were last seen with no search
   query: Text = "",
@@ -42,12 +57,74 @@ fn Model.lies(self, name: Str) -> List<Int> {
   })
 }
 
-fn Model.possible(self) -> List<Text> { @names.filter(name => @lies(name).size <= @allowance) }
+fn Model.all_lies(self, name: Str) -> Int {
+  @lies(name).size + @retries.count(retry => retry.denied is some(card) and card == name)
+}
+
+fn Model.allowed(self) -> Int { @allowance + @retries.size }
+fn Model.possible(self) -> List<Text> { @names.filter(name => @all_lies(name) <= @allowed()) }
 fn Model.is_asking(self) -> Bool { @is_playing and @possible().size > 1 }
 fn Model.digit_answers(self) -> Bool { @is_asking() and (@is_after_enter or not @has_digits) }
 
 fn Model.can_go_back(self) -> Bool {
-  not @answers.is_empty() and @enters_since_end == 0 and @query.is_empty()
+  not @answers.is_empty() and @enters_since_end == 0 and @query.is_empty() and @showing is none
+}
+
+fn Model.can_argue(self) -> Bool {
+  @is_playing and @showing is none and (@possible().is_empty() or @enters_since_end > 0)
+}
+
+fn Model.can_retry(self) -> Bool { @can_argue() and @retries.size < 2 }
+
+// The summary and the lines below this card, in the form that `Guest.ledger` reads them.
+fn Model.ledger(self, name: Str) -> List<Text> {
+  var lines = List<Text>(), told = 0
+  for round in 1..=@answers.size {
+    var deeds: List<(Text, Bool)> = [("Round {round}", @lies(name).has(round))]
+    for retry in @retries {
+      if retry.answers == round and retry.denied is some(card) {
+        outcome = if card == name { "but it was yours." } else { "and rightly." }
+        deeds.push(("You denied {card}, {outcome}", card == name))
+      }
+    }
+
+    for (line, is_lie) in deeds {
+      if is_lie { told += 1 }
+      ending = if not is_lie {
+        ""
+      } else if told == @allowed() + 1 {
+        " One too many!"
+      } else {
+        " A lie!"
+      }
+
+      lines.push("{line}{ending}")
+    }
+  }
+
+  var summary = if told == 0 { "You never lied. How disappointing." } else { "" }
+  rounds = @lies(name)
+  for at, round in rounds {
+    if at == 0 {
+      summary.add(if rounds.size == 1 { "You lied in round" } else { "You lied in rounds" })
+    }
+
+    summary.add(
+      " {round}{if at == rounds.size - 1 { "." } else if at == rounds.size - 2 { " and" } else { "," }}"
+    )
+  }
+
+  if told > rounds.size { summary.add(" You denied your own card.") }
+  [Text(summary.trim())] + lines
+}
+
+fn Showing.listed(self, names: [Text]) -> List<Text> { names.filter(name => name.contains(@query)) }
+
+fn Showing.search_for(edit self, take query: Text, names: [Text]) {
+  if @is_on_ledger or query == @query { return }
+  @query = query
+  @is_searching = true
+  @mark = @listed(names).find(@query) else 0
 }
 
 fn Model.leave_game(edit self) {
@@ -73,7 +150,57 @@ fn Model.enter(edit self) {
   }
 }
 
+fn make_while_showing(move: Move, edit player: Guest, edit model: Model) {
+  edit showing = model.showing else panic("she hasn't pressed →")
+  match move {
+    :answer(drawer) | :digit(drawer) => {
+      player.press("{drawer.number}")
+      showing.search_for("{showing.query}{drawer.number}", model.names)
+    }
+    :letter(drink) | :browse(drink) | :answer_for(drink) => {
+      typed = if move is :letter(_) { drinks[drink][..1] } else { drinks[drink] }
+      player.press(typed)
+      showing.search_for(showing.query + typed, model.names)
+    }
+    :erase(is_ctrl_h) => {
+      player.press(if is_ctrl_h { ctrl_h } else { "\x7f" })
+      showing.search_for(showing.query[..max(showing.query.size - 1, 0)], model.names)
+    }
+    :arrow(is_down) => {
+      player.press(if is_down { down } else { up })
+      next = showing.mark + if is_down { 1 } else { -1 }
+      if not showing.is_on_ledger and 0 <= next < showing.listed(model.names).size {
+        showing.mark = next
+      }
+    }
+    :escape => {
+      player.press("\x1b")
+      if showing.is_on_ledger {
+        showing.is_on_ledger = false
+      } else if showing.is_searching {
+        showing.search_for("", model.names)
+        showing.is_searching = false
+      } else {
+        model.showing = none
+      }
+    }
+    :enter => {
+      player.press("\r")
+      if showing.is_on_ledger { return model.leave_game() }
+      showing.is_on_ledger = not showing.listed(model.names).is_empty()
+    }
+    :restart => {
+      player.press("\x0e")
+      model.leave_game()
+    }
+    :tab => player.press("\t")
+    :back => player.press(left)
+    :show_mine => player.press(right)
+  }
+}
+
 fn make(move: Move, edit player: Guest, edit model: Model) {
+  if model.showing is not none { return make_while_showing(move, edit player, edit model) }
   match move {
     :answer(opened) => {
       if model.is_asking() and model.has_digits { make(:enter, edit player, edit model) }
@@ -112,11 +239,28 @@ fn make(move: Move, edit player: Guest, edit model: Model) {
       player.press("\t")
       if not model.is_playing {
         model.allowance = if model.allowance == 1 { 2 } else { 1 }
+      } else if model.can_retry() {
+        model.retries.push(Retry {
+          answers: model.answers.size,
+          denied: model.possible().first(),
+          enters_since_end: model.enters_since_end,
+        })
+
+        model.enters_since_end = 0
       }
     }
+    :show_mine => {
+      player.press(right)
+      if model.can_argue() { model.showing = Showing {} }
+    }
+    :arrow(is_down) => player.press(if is_down { down } else { up })
     :back => {
       player.press(left)
-      if model.can_go_back() and model.answers.pop() is some(undone) {
+      is_retry_last = model.retries.last()?.answers == model.answers.size
+      if model.can_go_back() and is_retry_last and model.retries.pop() is some(undone) {
+        model.enters_since_end = undone.enters_since_end
+        model.search_for("")
+      } else if model.can_go_back() and model.answers.pop() is some(undone) {
         expect player.drawers() == undone.drawers
         model.search_for("")
       }
@@ -138,9 +282,28 @@ fn make(move: Move, edit player: Guest, edit model: Model) {
 
 fn expect_agreement(player: Guest, model: Model) {
   screen = player.screen
-  times = if model.allowance == 1 { "once" } else { "twice" }
+  times = ["once", "twice", "three times", "four times"][model.allowed() - 1]
   expect screen.contains("← back") == model.can_go_back()
+  expect player.hints().contains("Tab") == (model.can_retry() or not model.is_playing)
+  expect player.hints().contains("→") == model.can_argue()
   expect player.app.search.query == model.query
+  if model.showing is some(showing) {
+    listed = showing.listed(model.names)
+    expect screen.contains("So you say it was") == showing.is_on_ledger
+    if showing.is_on_ledger {
+      expect player.card() == listed[showing.mark]
+        and player.ledger() == model.ledger(listed[showing.mark])
+    } else {
+      expect player.drawers() == [listed] and screen.contains("Search:") == showing.is_searching
+      expect if listed.is_empty() {
+        not screen.contains("►")
+      } else {
+        player.marked() == listed[showing.mark]
+      }
+    }
+
+    return
+  }
 
   // There's room for 71 characters, of which the cursor takes one until Enter.
   is_cut = model.query.size > if model.is_after_enter { 71 } else { 70 }
@@ -160,6 +323,7 @@ fn expect_agreement(player: Guest, model: Model) {
       })
 
       expect accused == if model.enters_since_end == 2 { model.lies(choice) } else { [] }
+      if model.enters_since_end == 2 { expect player.ledger() == model.ledger(choice) }
       expect screen.contains("After {model.answers.size} rounds")
     }
     else => {
@@ -170,16 +334,25 @@ fn expect_agreement(player: Guest, model: Model) {
       expect screen.contains("1-4 open a drawer") == model.digit_answers()
       expect screen.contains("Enter, then 1-4 open  0-9 search") != model.digit_answers()
       is_accused = screen.contains("You have lied") or screen.contains("Your lying")
-      expect is_accused == model.names.all(name => not model.lies(name).is_empty())
+      expect is_accused == model.names.all(name => model.all_lies(name) > 0)
     }
   }
 }
 
-fn play_evening(count: DrinkCount, moves: [Move], seed: Int) {
+fn begin_evening(count: DrinkCount, seed: Int) -> (Guest, Model) {
   has_digits = each(false, true)
   names = List.filled_by(count, at => if has_digits { "{drinks[at]}{at + 1}" } else { drinks[at] })
-  var model = Model { names, has_digits }
-  var player = Guest.new(Catalog.from_list(model.names.join("\n")), seed)
+
+  // The terminal is tall enough for the longest ledger.
+  (Guest.new(Catalog.from_list(names.join("\n")), seed, (80, 36)), Model { names, has_digits })
+}
+
+fn play_evening(count: DrinkCount, moves: [Move], seed: Int) {
+  var (player, model) = begin_evening(count, seed)
+  play(moves, edit player, edit model)
+}
+
+fn play(moves: [Move], edit player: Guest, edit model: Model) {
   for move in moves {
     make(move, edit player, edit model)
     expect_agreement(player, model)
@@ -202,6 +375,36 @@ test "so does one in which games are played out" (
   game = answers.map(drawer => Move.answer(drawer))
   ending = List.filled(4, Move.enter)
   play_evening(count, start + game + after + game + ending + game + ending, seed)
+}
+
+// What she does about one ending. The strays are any moves at all.
+data Argument {
+  answers: [Drawer; 8],
+  reads_ledger: Bool,
+  shown: DrinkIndex,
+  strays_in_list: [Move; 2],
+  strays_after_tab: [Move; 2],
+}
+
+test "so does one in which she argues with each ending" (
+  count: DrinkCount,
+  is_harder: Bool,
+  arguments: [Argument; 3],
+  seed: Int,
+) {
+  var (player, model) = begin_evening(count, seed)
+  play(if is_harder { [:tab, :enter] } else { [:enter] }, edit player, edit model)
+  for argument in arguments {
+    play(argument.answers.map(drawer => Move.answer(drawer)), edit player, edit model)
+    if model.possible().size == 1 {
+      play(List.filled(1 + Int(argument.reads_ledger), Move.enter), edit player, edit model)
+    }
+
+    pick = List.filled(argument.shown, Move.arrow(true)) + [Move.enter, Move.escape]
+    play([Move.show_mine] + pick + argument.strays_in_list, edit player, edit model)
+    while model.showing is not none { play([:escape], edit player, edit model) }
+    play([Move.tab, Move.back, Move.tab] + argument.strays_after_tab, edit player, edit model)
+  }
 }
 
 test "a search may be longer than the screen" {

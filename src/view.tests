@@ -1,6 +1,6 @@
 import ./catalog { Catalog }
 import ./creatures { creatures }
-import ./guest { Guest, down, left, numbers, page_down }
+import ./guest { Guest, down, left, numbers, page_down, right }
 
 type RoundNumber = Int where 1 <= it <= 8
 
@@ -262,6 +262,7 @@ type Keystroke =
   | enter
   | tab
   | back
+  | show_mine
   | escape
   | scroll
   | erase
@@ -278,6 +279,7 @@ test "no keys break a screen of any size" (keys: List<Keystroke>, columns: u8, r
       :enter => "\r"
       :tab => "\t"
       :back => left
+      :show_mine => right
       :escape => "\x1b"
       :scroll => page_down
       :erase => "\x7f"
