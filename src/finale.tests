@@ -1,6 +1,6 @@
 import random
 import ./creatures { creatures }
-import ./guest { Guest, Window, down, numbers, page_down, page_up, right, up }
+import ./guest { Guest, Window, coffee_and_tea, down, numbers, page_down, page_up, right, up }
 
 // What a guest remembers of a round: the drawer that she saw her choice in, and the one she opened.
 data Memory { holder: Int, opened: Int }
@@ -305,4 +305,18 @@ test "the shortest terminal of each width has room to deny cards and show her ow
 
 test "the smallest terminals have room for the long games of a long list" {
   expect_room_to_argue(numbers(5000), "5000", each((80, 11), (40, 14), (24, 20)), 0)
+}
+
+test "when no card fits, any terminal that's accepted has room to say so and to offer the keys" {
+  size = (each(24, 39, 40, 79, 80), each(11..=24))
+  if says_too_small(size.0, size.1) { return }
+  var player = Guest.new(coffee_and_tea(), size: size)
+  player.press("\t\r")
+  player.open_all(["", "", ""])
+  player.press("\t")
+  player.open_all([""])
+  expect prose(player.screen).ends_with(
+    "No card fits your answers. Whatever you chose, you lied more than three times. "
+      + "Enter play again Tab try again → show mine ← back ^Q quit"
+  )
 }

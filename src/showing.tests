@@ -166,3 +166,20 @@ test "the mark reaches every entry of a list that wraps, and a page skips none u
     expect guest.marked() == last
   }
 }
+
+test "every creature can be marked and read whole, on any terminal" (window: Window) {
+  var guest = at_ending(creatures(), size: (window.columns, window.rows)), marked = List<Text>()
+  guest.press(right)
+  guest.scroll(down, seen => marked.push(seen.marked()))
+  expect marked == creatures().entries.map(entry => entry.name)
+}
+
+test "the mark stays in view when the terminal changes size" (before: Window, after: Window) {
+  var guest = at_ending(creatures(), size: (before.columns, before.rows))
+  guest.press("{right}{page_down}{page_down}{up}")
+  name = guest.marked()
+  expect name != "Aardvark"
+  guest.session.resize((after.columns, after.rows))
+  guest.press("")
+  expect guest.marked() == name
+}

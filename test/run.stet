@@ -1,5 +1,6 @@
 // Plays a whole game with the built program, PROGRAM, on a terminal of its own. The host's list
-// has a million entries, and the guest searches for hers and lies twice.
+// has a million entries, and the guest searches for hers and lies twice. She then denies her card
+// twice, and at last shows another.
 import exec
 import io
 import net
@@ -22,12 +23,8 @@ fn wait_for(terminal: net.Conn, edit screen: tui.Pane, texts: [Str]) -> Text {
   }
 }
 
-fn play(terminal: net.Conn) {
-  var screen = tui.Pane.new(80, 24, 0)
-  _ = wait_for(terminal, edit screen, ["1,000,000 cards"])
-  terminal.add("\t\r".bytes)
-
-  var round = 1
+// Answers from this round on, until the questions stop.
+fn answer_all(terminal: net.Conn, edit screen: tui.Pane, edit round: Int) {
   loop {
     next = wait_for(terminal, edit screen, ["Round {round} ·", "I have it."])
     if next.contains("I have it.") { break }
@@ -39,10 +36,26 @@ fn play(terminal: net.Conn) {
     terminal.add("\r{if lie_in.has(round) { truth % 4 + 1 } else { truth }}".bytes)
     round += 1
   }
+}
 
-  terminal.add("\r\r".bytes)
-  shown = wait_for(terminal, edit screen, ["You lied in rounds 2 and 9."])
-  if not shown.contains(choice) { panic("it named something else: {shown}") }
+fn play(terminal: net.Conn) {
+  var screen = tui.Pane.new(80, 24, 0), round = 1
+  _ = wait_for(terminal, edit screen, ["1,000,000 cards"])
+  for retry in 0..=2 {
+    keys = if retry == 0 { "\t\r" } else { "\t" }
+    terminal.add(keys.bytes)
+    answer_all(terminal, edit screen, edit round)
+    terminal.add("\r\r".bytes)
+    denial = if retry == 0 { "" } else { " You denied your own card." }
+    shown = wait_for(terminal, edit screen, ["You lied in rounds 2 and 9.{denial}"])
+    if not shown.contains(" {choice} ") { panic("it named something else: {shown}") }
+  }
+
+  terminal.add("\x1b[C\x1b[B".bytes)
+  _ = wait_for(terminal, edit screen, ["► Specimen 0000001"])
+  terminal.add("0999999\r".bytes)
+  shown = wait_for(terminal, edit screen, ["So you say it was"])
+  if not shown.contains("No. 1000000 ") { panic("it showed something else: {shown}") }
 }
 
 fn main() {
