@@ -18,13 +18,14 @@ if they look alike, as a Latin "A" and a Cyrillic "А" do, and a guest can't tel
 
 | Key | What it does |
 |-|-|
-| Tab | Allows one lie or two, before a game |
+| Tab | Allows one lie or two, before a game. After one, denies the card and makes it try again |
+| → | After a game, lets her show her own card |
 | Enter | Starts the game, and steps through its ending |
 | 1 to 4 | Opens a drawer. With a list that has those digits, press Enter first |
 | Letters, or / | Searches. Esc shows everything again |
 | Backspace, Ctrl-H | Erases the last character of the search |
-| ↑ ↓ PgUp PgDn | Scrolls |
-| ← | Takes back the last answer, if the search is empty and the card hasn't been drawn |
+| ↑ ↓ PgUp PgDn | Scrolls, or moves the mark in the list that → opens |
+| ← | Takes back the last answer or Tab, if the search is empty and no card is showing |
 | Ctrl-N, Ctrl-Q | Starts over, quits |
 
 If any entry has one of the digits 1 to 4, digits go into the search, as letters do. To open a
@@ -33,29 +34,53 @@ back to searching.
 
 At 80 by 24 the creatures need no searching or scrolling, which makes for the better trick.
 
+## "That's not my card"
+A guest who lies once too often is usually shown the wrong card. On the drawn card, on its ledger
+and on "No card fits", she has two keys for that.
+
+**Tab makes the Catalog try again,** twice at most in a game. It allows one more lie, keeps all her
+answers and goes on with the rounds. If a card was drawn, Tab denies it. She may be teasing, so that
+counts as a lie if the card is hers, and the same card can come up again. ← takes back the new
+answers, and then the Tab. The next game has the allowance from the opening screen.
+
+**→ lets her show her own card.** She marks it in the catalog, by searching or with the arrows, and
+Enter shows the ledger for that card. It has every round and every denial, and the first lie beyond
+her allowance ends "One too many!" Enter then plays again, and Esc goes back a step at a time.
+Showing a card isn't a denial and tells the Catalog nothing, so she can still go back and press Tab.
+
 ## How it works
 This is Ulam's game. The program counts, for each item, the lies that the guest would have told if
 it were hers, and fills the drawers so that every answer tells it about as much. The creatures take
-at most six rounds with one lie, and eight with two. src/game.stet has the reasoning,
-src/dealer.stet fills the drawers, and src/view.stet has the screens and keys. src/app.stet decides
-whether a key in a round is an answer or part of a search.
+at most six rounds with one lie, and eight with two, before any retry. src/game.stet has the
+reasoning, src/dealer.stet fills the drawers, and src/view.stet has the screens and keys.
+src/app.stet decides whether a key in a round is an answer or part of a search, and src/picker.stet
+keeps the list that → opens.
 
 ## What's proved
-For a list of any length, and any answers:
-- If the guest keeps to her allowance, the game can end only by naming her choice.
+For a list of any length, and any answers and denials:
+- If the guest keeps to her allowance, the game can end only by naming her choice. After a retry,
+  that's the raised allowance, and a denial of her own card counts as one of her lies.
+- A retry allows one more lie, keeps her answers, denies just the card that was drawn and always
+  leads to another round.
 - Each round puts every item in exactly one drawer, and the drawers are equally full, give or take
   one. With no search, a drawer's listing is all of its items, and the grid that lays them out has
   exactly one row for each.
-- An item is ruled out exactly when the answers would hold too many lies about it.
-- The rounds that are picked out as lies are exactly those in which the drawer that she opened
-  didn't hold the named item. A line of the ledger has its ● on the drawer that held it, and a ✗
-  only on another that she opened.
-- Every answer counts as a lie against some item that's still possible, so the rounds can't go on
-  for ever. Starting a game and working out the next round can't hang or crash, unless memory runs
-  out.
+- An item is ruled out exactly when her answers and denials would hold too many lies about it.
+- For any card, drawn or shown, the rounds that are picked out as lies are exactly those in which
+  the drawer that she opened didn't hold it. A line of its ledger is red exactly if it's such a
+  round or a denial of that card, and there are as many red lines as lies. A round's line has its ●
+  on the drawer that held the card, and a ✗ only on another that she opened. The lie that's picked
+  out as one too many is the first beyond the allowance.
+- Every answer counts as a lie against some item that's still possible, and there are two retries
+  at most, so the rounds can't go on for ever. Starting a game, trying again and working out the
+  next round can't hang or crash, unless memory runs out.
 - An answer is recorded as it was given. Taking it back removes just that answer, and brings back
-  that round's drawers. Nothing is taken back unless the search is empty. The allowance can't change
-  during a game, and carries over to the next.
+  that round's drawers. Taking back a retry brings back the game that she disputed. Nothing is taken
+  back unless the search is empty. Only a retry raises a game's allowance, and the next game has the
+  one that was set.
+- Opening the list to show her card changes nothing in the game, and while it's open nothing is
+  retried or taken back. When its search changes, the mark goes to the entry that's spelled in full,
+  or else to the first match. The card that's shown is the marked one.
 - What she has searched for makes no difference to starting a game, to what opening a drawer does,
   or to the ending. For taking an answer back, it matters only whether the search is empty.
 - Typing any entry's name, from the start of a round, changes nothing but the search.
@@ -70,15 +95,18 @@ the code that's proved, and nothing else, is only tested.
 ## What's only tested
 - The keys and screens. A simulated guest plays by reading the screen, and whole evenings are
   compared with a plain model of the rules. That covers the drawers' numbers, the card's name and
-  number, the ledger's words, when the Catalog accuses her between rounds, when a digit opens a
-  drawer, what the hints offer, and that the keys of a search don't disturb the game.
+  number, the ledger's words and order, when the Catalog accuses her between rounds, when a digit
+  opens a drawer, what the hints offer, which screen ← and Esc return to, how the mark moves, and
+  that neither searching nor showing a card disturbs the game.
 - That scrolling reaches all of every entry, the whole name on the card and every round of the
   ledger, on terminals from 40 by 16 up. With the creatures, that a smaller terminal either has
-  room for a whole game or says that it's too small.
+  room for a whole game or says that it's too small. That the smallest have room for two retries and
+  a shown card.
 - Reading a host's list: its order, that no entry is lost, and that an invisible character never
   makes a blank entry or a twin of another.
 - The numbers of rounds above, and that the drawers are shuffled afresh for each game and round.
 - That reading a list, searching and drawing don't crash. Their indexes and arithmetic are checked
-  as the program runs, and a script plays a whole game with a million entries.
+  as the program runs, and a script plays a whole game with a million entries, with two retries and
+  a shown card.
 
 Of the colors, only the red of an accusation is tested.
