@@ -30,7 +30,8 @@ None.
   other than white space, or has fewer than two different entries.
 - Entries are shown in alphabetical order, with whole numbers by their value. A long one wraps.
 - The drawers scroll together. A page is one row less than the shortest of them shows.
-- A drawn card that's taller than the screen scrolls. Above a ledger, a card is cut short at half the page.
+- A drawn card that's taller than the screen scrolls. Above a ledger, a card is cut short at half
+  the page.
 - A terminal has to be at least 80 by 11, 40 by 14 or 24 by 20. A smaller one says so, and the game
   waits until it's larger.
 - A search matches any part of a name, ignoring case and accents. It's cleared at each answer.

@@ -44,6 +44,8 @@ pub type Stage =
   | stumped  // Every item would require too many lies.
 
 pub fn Stage.card(self) -> Size? {
+  claim every item: Size { (result == item) == (self == :named(item)) }
+
   if self is :named(item) { item } else { none }
 }
 
@@ -130,6 +132,13 @@ pub fn Game.open(edit self, opened: Drawer, edit rng: Rng) {
   for item in 0..@spare_lies.size {
     if round.is_lie(item) { @spare_lies[item] -= 1 }
   }
+
+  prove every item, spare in @spare_lies {
+    spare == (old @spare_lies)[item] - if deal.drawer_of[item] == opened { 0 } else { 1 }
+  }
+
+  prove any item, spare in old @spare_lies { spare >= 0 and @spare_lies[item] < spare }
+  prove chances(@spare_lies) < chances(old @spare_lies)
 
   @moves.push(:answer(round))
   @stage = next_stage(@spare_lies, edit rng)
