@@ -15,6 +15,8 @@ None.
    whatever the list.
 8. When it tries again, it names my choice if all my lies, false denials included, are within the
    raised allowance.
+9. A name that fits its column is never shortened.
+10. I can find my choice by typing any part of its name, shown or not.
 
 ## Other rules
 - There are four drawers, and items that are ruled out stay in them.
@@ -28,7 +30,15 @@ None.
 - Any of Unicode's line breaks ends a line of a list. Lines that would look blank are skipped.
 - A list is refused, with exit code 1, if it can't be read, isn't UTF-8, has a control character
   other than white space, or has fewer than two different entries.
-- Entries are shown in alphabetical order, with whole numbers by their value. A long one wraps.
+- Entries are shown in alphabetical order, with whole numbers by their value. A long one wraps,
+  unless its drawer shortens it.
+- In a round, on a terminal at least 80 wide, a drawer that can't show all that it lists, whole and
+  without scrolling, has two columns, however few names it lists. Each drawer decides for itself,
+  and its columns are as wide as its own width allows.
+- A shortened name never reads as if it were another long entry, even ignoring case and accents, or
+  my choice would seem to be in two drawers (rule 2). If its beginning isn't enough, it keeps half a
+  column of that, and then its end, or else the place where it differs. If that isn't enough either,
+  or over 1,000 names begin alike and its end doesn't settle it, it wraps whole within its column.
 - The drawers scroll together. A page is one row less than the shortest of them shows.
 - A drawn card that's taller than the screen scrolls. Above a ledger, a card is cut short at half
   the page.
