@@ -11,12 +11,23 @@ pub type Catalog {
   pub readonly widest_name: Size,         // in columns
   pub readonly has_drawer_numbers: Bool,  // whether a name contains the key that opens a drawer
   search_keys: List<Text>,
+  long_by_start: List<Size>,  // the long items, in the order of their search keys
+  long_by_end: List<Size>,    // the same, with each key read backward
 } where entries.size >= 2 and search_keys.size == entries.size
   claim every item, entry in @entries { @search_keys[item] == search_key(entry.name) }
   claim every entry in @entries { unicode.display_width(entry.name) <= @widest_name }
   claim @has_drawer_numbers or every entry in @entries {
     every char in entry.name.chars { Drawer.of_key(char) is none }
   }
+
+// What's left of a shortened name. Only the start is always there.
+pub data Excerpt { start: Text, middle: Text = "", end: Text = "" }
+
+// A name of this width fits any column, so it's never shortened.
+const short_width = 17
+
+// The most names that one excerpt is compared with, so that a huge list is quick to draw.
+const max_compared = 1000
 
 pub type ListError = too_short | control_character(line: Int)
 
@@ -66,6 +77,11 @@ fn entry_key(name: Str) -> Text { unicode.name_key(visible_form(name)) }
 // This ignores accents as well.
 fn search_key(text: Str) -> Text { text_search.fold(entry_key(text)) }
 
+// Whether a guest might see this name with a … in it.
+fn is_long(name: Str) -> Bool {
+  unicode.display_width(name) > short_width or name.contains("…")
+}
+
 fn has_drawer_key(text: Str) -> Bool { text.chars.any(char => Drawer.of_key(char) is not none) }
 
 // Keeps only the first of any entries that read the same, since a guest couldn't tell which of them
@@ -86,7 +102,17 @@ pub fn Catalog.new(take listed: List<Entry>) -> Catalog {
   // A digit of another script, such as ３, is found by typing 3.
   has_drawer_numbers =
     entries.any(entry => has_drawer_key(entry.name)) or search_keys.any(key => has_drawer_key(key))
-  Catalog { entries, widest_name, has_drawer_numbers, search_keys }
+
+  long =
+    List.filled_by(entries.size, item => Size(item)).filter(item => is_long(entries[item].name))
+  Catalog {
+    long_by_start: long.sorted_by(item => search_keys[item][..]),
+    long_by_end: long.sorted_by(item => search_keys[item].bytes.reversed()),
+    entries,
+    widest_name,
+    has_drawer_numbers,
+    search_keys,
+  }
 }
 
 fn is_line_break(char: Char) -> Bool {
@@ -164,6 +190,36 @@ pub fn Catalog.find_spelled(self, items: [Size], query: Str) -> Size? {
   })
 
   exact else items.find_where(item => @search_keys[item] == wanted)
+}
+
+// Returns the long items that a guest could take this excerpt for, ignoring case and accents. It's
+// none if too many begin like it, and too many end like it, to look through them.
+pub fn Catalog.lookalikes(self, excerpt: Excerpt) -> List<Size>? {
+  // The bars keep a space beside a cut, which a key would drop.
+  start = Text(search_key("{excerpt.start}|").trim_suffix("|"))
+  middle = Text(search_key("|{excerpt.middle}|").trim_prefix("|").trim_suffix("|"))
+  end = Text(search_key("|{excerpt.end}").trim_prefix("|"))
+
+  same_start = equal_range(@long_by_start, copy start.bytes, item => {
+    copy @search_keys[item].bytes.first_items(start.size)
+  })
+
+  same_end = equal_range(@long_by_end, end.bytes.reversed(), item => {
+    @search_keys[item].bytes.last_items(end.size).reversed()
+  })
+
+  fewer = if same_start.size <= same_end.size { same_start } else { same_end }
+  if fewer.size > max_compared { return none }
+  fewer.filter(item => {
+    key = @search_keys[item]
+    key.starts_with(start) and key.ends_with(end) and key.contains(middle)
+  })
+}
+
+// Returns the items whose `part` is `wanted`. They have to be in the order of their parts.
+fn equal_range(items: [Size], wanted: List<u8>, part: fn(Size) -> List<u8>) -> [Size] {
+  rest = items[items.partition_point(item => part(item) < wanted)..]
+  rest[..rest.partition_point(item => part(item) == wanted)]
 }
 
 pub fn Catalog.all_items(self) -> List<Size> {
