@@ -3,8 +3,12 @@ import unicode
 import extra/term_ui as ui
 import extra/tui { Frame, Run, Style }
 import ./catalog { Catalog }
+import ./shorten
 
 const mark_width = 2
+
+// A narrower terminal never shortens names.
+const min_columns_to_shorten = 80
 
 // One drawer on the screen. It scrolls back to its top when its `id` changes.
 pub data Front { id: Text, label: Text, style: Style, items: List<Size> }
@@ -23,6 +27,17 @@ fn Grid.new(count: Size, widest_name: Size, width: Size, height: Size) -> Grid {
   reads_down = count <= most_columns * height
   columns = if reads_down and count > 0 { count.ceil_div(height) } else { most_columns }
   Grid { columns, rows: count.ceil_div(columns), cell_width: (width + 1) / columns, reads_down }
+}
+
+// Two columns, for names that are shortened to fit them.
+fn Grid.in_two(count: Size, width: Size, height: Size) -> Grid {
+  claim result.columns == 2 and result.columns * result.rows >= count
+  claim every position in 0..count { 0 <= result.row_of(position) < result.rows }
+  claim width <= 2 * result.cell_width <= width + 1
+  claim result.reads_down == (result.rows <= height)
+
+  rows = count.ceil_div(2)
+  Grid { columns: 2, rows, cell_width: (width + 1) / 2, reads_down: rows <= height }
 }
 
 spec fn Grid.row_of(self, position: Int) -> Int {
@@ -56,10 +71,12 @@ fn Grid.positions(self, row: Size, count: Size) -> List<Int> {
 }
 
 // Draws the drawers two abreast. They scroll together.
-pub fn show(catalog: Catalog, fronts: [Front]) {
+pub fn show(catalog: Catalog, fronts: [Front], may_shorten: Bool = false) {
   lists = fronts.map(front => front.id)
   scroll_with_arrows(lists)
-  ui.with_size((_, height) => {
+  ui.with_size((width, height) => {
+    shortens = may_shorten and width >= min_columns_to_shorten
+
     // A page is a row less than the shortest drawer has between its two edges.
     page = max(height / fronts.size.ceil_div(2) - 3, 1)
     if ui.is_pressed(:page_down) { scroll_all(lists, page) }
@@ -68,7 +85,7 @@ pub fn show(catalog: Catalog, fronts: [Front]) {
     for pair in fronts.chunks(2) {
       ui.row(height: :fill, () => {
         for front in pair {
-          drawer(front, (columns, rows) => names(catalog, front, columns, rows))
+          drawer(front, (columns, rows) => names(catalog, front, columns, rows, shortens))
         }
       })
     }
@@ -134,15 +151,17 @@ fn page_size(
 ) -> Int {
   var count = 0, rows = 0
   while front.items.get(mark + step * (count + 1)) is some(item) {
-    rows += tui.wrap(
-      [Run { text: catalog.entries[item].name }],
-      max(width - mark_width - 1, 1),
-    ).size
+    rows += wrapped_rows(catalog.entries[item].name, max(width - 1, 0))
     if rows >= height { break }
     count += 1
   }
 
   max(count, 1)
+}
+
+// Returns how many rows a name takes after its bullet or mark, if the two have this width.
+fn wrapped_rows(name: Str, width: Size) -> Size {
+  tui.wrap([Run { text: name }], max(width - mark_width, 1)).size
 }
 
 fn marked_name(catalog: Catalog, front: Front, at: Size, is_marked: Bool, wraps: Bool) {
@@ -201,23 +220,55 @@ fn side(width: Size, style: Style) {
   })
 }
 
-fn names(catalog: Catalog, front: Front, width: Size, height: Size) {
+fn names(catalog: Catalog, front: Front, width: Size, height: Size, shortens: Bool) {
   // The last column is left for a scrollbar.
   room: Size = max(width - 1, 0)
   grid = Grid.new(front.items.size, catalog.widest_name, room, height)
+  halves = Grid.in_two(front.items.size, room, height)
+  needs_one_column = catalog.widest_name >= halves.cell_width
+  if shortens and needs_one_column and not fits_one_column(catalog, front.items, room, height) {
+    shortened_names(catalog, front, halves)
+    return
+  }
+
   ui.scroll_list(front.id, grid.rows, takes_focus: false, row => {
     shown = grid.positions(row, front.items.size).map(at => catalog.entries[front.items[at]].name)
-
-    // A long name wraps, since two that were cut short might look the same. The bullet shows where
-    // each begins.
     if catalog.widest_name > room {
-      ui.row(() => {
-        ui.label("• ", style: front.style)
-        ui.text(shown.join(""), width: :fill)
-      })
+      wrapped_name(shown.join(""), front.style)
     } else {
       ui.label(shown.map(name => unicode.pad_end(name, grid.cell_width)).join("").trim_end())
     }
+  })
+}
+
+// Whether all these names can be seen whole, one below another, without scrolling.
+fn fits_one_column(catalog: Catalog, items: [Size], width: Size, height: Size) -> Bool {
+  if items.size > height { return false }
+  catalog.widest_name <= width
+    or items.sum(item => wrapped_rows(catalog.entries[item].name, width)) <= height
+}
+
+fn shortened_names(catalog: Catalog, front: Front, grid: Grid) {
+  width: Size = grid.cell_width - 1
+  ui.scroll_list(front.id, grid.rows, takes_focus: false, row => ui.row(gap: 1, () => {
+    for at in grid.positions(row, front.items.size) {
+      name = shorten.name_within(catalog, front.items[at], width)
+      ui.column(width: :fixed(width), () => {
+        if tui.display_width(name) <= width {
+          ui.label(name)
+        } else {
+          wrapped_name(name, front.style)
+        }
+      })
+    }
+  }))
+}
+
+// The bullet shows where the name begins.
+fn wrapped_name(name: Str, style: Style) {
+  ui.row(() => {
+    ui.label("• ", style)
+    ui.text(name, width: :fill)
   })
 }
 

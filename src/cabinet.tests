@@ -28,15 +28,22 @@ fn expect_all_within_reach(catalog: Catalog, window: Window, forward: Str, back:
   :asking(deal) = game.stage else panic("there are two entries")
   top = copy guest.screen
   seen = guest.rummage(forward)
-  expect seen.flat_map(words => words).sorted() == everything
-  expect seen == Drawer.all.map(drawer => words_of(catalog, deal.contents(drawer)))
+
+  // A round on a wide terminal may leave out all but the first word of a name.
+  for drawer in Drawer.all {
+    words = words_of(catalog, deal.contents(drawer))
+    if window.columns < 80 { expect seen[Int(drawer)] == words }
+    expect seen[Int(drawer)].all(word => words.has(word) or word.contains("…"))
+    expect words.all(word => seen[Int(drawer)].has(word) or not word.ends_with("w0"))
+  }
+
   expect guest.rummage(back) == seen and guest.screen == top
 }
 
-test "every entry of a list that wraps can be seen whole, in just one drawer" {
+test "every entry of a list that wraps can be seen, in just one drawer" {
   (forward, back) = each((down, up), (page_down, page_up))
   catalog = distinct_words(41, [12, 1, 7])
-  expect_all_within_reach(catalog, Window { columns: 80, rows: 24 }, forward, back)
+  expect_all_within_reach(catalog, Window { columns: each(79, 80), rows: 24 }, forward, back)
 }
 
 test "so can an entry that's taller than its drawer" {
@@ -84,9 +91,10 @@ test "an arrow moves all the drawers by a row, and a page by all but one of thei
   expect guest.drawers() == moved
 }
 
-test "a page is just as long when names wrap" {
-  var paged = Guest.new(distinct_words(80, [12]), size: (80, 23))
-  var stepped = Guest.new(distinct_words(80, [12]), size: (80, 23))
+test "a page is just as long when names wrap or are shortened" {
+  size = (each(79, 80), 23)
+  var paged = Guest.new(distinct_words(80, [12]), size: size)
+  var stepped = Guest.new(distinct_words(80, [12]), size: size)
   paged.press("\r")
   paged.press(page_down)
   stepped.press("\r")
@@ -142,4 +150,52 @@ test "names in wide letters all fit, and line up" {
   }
 
   expect starts.size == 4
+}
+
+// Returns the lines of a drawer that lists the whole catalog, beside an empty one.
+fn drawer_lines(catalog: Catalog, size: (Int, Int), may_shorten: Bool) -> List<Text> {
+  full = Front { id: "full", label: "1", style: Style {}, items: catalog.all_items() }
+  fronts = [full, Front { ..full, id: "empty", items: [] }]
+  var session = ui.Session.new(size)
+  frame = session.render((edit provider) => with ui.View = edit provider {
+    show(catalog, fronts, may_shorten)
+  })
+
+  frame.text().lines().filter_map(line => line.split_text("│").get(1).map(inside => Text(inside)))
+}
+
+type NameWidth = Int where 3 <= it <= 70
+type DrawerRows = Int where 1 <= it <= 14
+type WideColumns = Int where 40 <= it <= 60
+
+test "a drawer changes only if it has one column and scrolls, and then it has two" (
+  widths: [NameWidth; 3],
+  word_size: WordCount,
+  half: WideColumns,
+  height: DrawerRows,
+) {
+  count = each(2, 3, 5, 9, 20)
+  filler = "{"m".repeat(word_size)} ".repeat(40)
+  names = List.filled_by(count, at => "X{at.zero_pad(2)}{filler[..widths[at % 3] - 3]}")
+  catalog = Catalog.from_list(names.join("\n"))
+  whole = drawer_lines(catalog, (2 * half, height + 2), may_shorten: false)
+  shown = drawer_lines(catalog, (2 * half, height + 2), may_shorten: true)
+
+  column = (half - 5) / 2
+  if catalog.widest_name <= column or not whole.any(line => line.contains("┃")) {
+    expect shown == whole
+    return
+  }
+
+  labels = catalog.entries.map(entry => {
+    if entry.name.size <= column { entry.name } else { "{entry.name[..column - 1]}…" }
+  })
+
+  rows = (count + 1) / 2
+  expect shown.any(line => line.contains("┃")) == (rows > height)
+  for row in 0..min(rows, height) {
+    (left, right) = if rows <= height { (row, rows + row) } else { (2 * row, 2 * row + 1) }
+    expected = "{unicode.pad_end(labels[left], column)} {labels.get(right) else ""}"
+    expect shown[row].trim_suffix("┃").trim() == expected.trim()
+  }
 }

@@ -140,7 +140,7 @@ fn asking(edit app: App, game: Game, deal: Deal) {
       }
     })
 
-    cabinet.show(app.catalog, fronts)
+    cabinet.show(app.catalog, fronts, may_shorten: true)
     search_line(app.search, prompt(app))
   })
 
