@@ -1,6 +1,6 @@
 // Plays a whole game with the built program, PROGRAM, on a terminal of its own. The host's list
 // has a million entries, and the guest searches for hers and lies twice. She then denies her card
-// twice, and at last shows another.
+// twice, and at last shows another. A second run starts a game with a million long titles.
 import exec
 import io
 import net
@@ -58,8 +58,20 @@ fn play(terminal: net.Conn) {
   if not shown.contains("No. 1000000 ") { panic("it showed something else: {shown}") }
 }
 
-fn main() {
-  io.save("list.txt", List.filled_by(entry_count, at => "Specimen {at.zero_pad(7)}").join("\n"))
+// The titles all begin alike, so their ends have to be kept.
+fn browse_titles(terminal: net.Conn) {
+  var screen = tui.Pane.new(80, 24, 0)
+  _ = wait_for(terminal, edit screen, ["1,000,000 cards"])
+  terminal.add("\r".bytes)
+  shown = wait_for(terminal, edit screen, ["Round 1 ·"])
+  if shown.count("The long… 0000") != 60 { panic("the drawers aren't full: {shown}") }
+  terminal.add("of 0654321".bytes)
+  _ = wait_for(terminal, edit screen, ["The long history of 0654321"])
+}
+
+// Runs the program with a list of names that begin with `start`, and quits once `guest` is done.
+fn run_with<E>(start: Str, guest: fn(net.Conn) fails E) {
+  io.save("list.txt", List.filled_by(entry_count, at => "{start} {at.zero_pad(7)}").join("\n"))
   program = settings.program("PROGRAM") else panic("PROGRAM isn't set")
   options = exec.Start {
     input: :terminal,
@@ -71,10 +83,15 @@ fn main() {
 
   :started(child) = exec.start("{program} list.txt", options) else panic("it didn't start")
   terminal = Exec.stream(child, :input) else panic("it has no terminal")
-  play(terminal)
+  guest(terminal)
   terminal.add("\x11".bytes)
 
   // Read to the end, since it can't end while the terminal's buffer is full.
   while tasks.limit_waits(10s, () => terminal.next()) is not none {}
   if not exec.wait_for_end(child) is :exited(0) { panic("it didn't end cleanly") }
+}
+
+fn main() {
+  run_with("Specimen", play)
+  run_with("The long history of", browse_titles)
 }
