@@ -38,7 +38,8 @@ None.
 - A shortened name never reads as if it were another long entry, even ignoring case and accents, or
   my choice would seem to be in two drawers (rule 2). If its beginning isn't enough, it keeps half a
   column of that, and then its end, or else the place where it differs. If that isn't enough either,
-  or over 1,000 names begin alike and its end doesn't settle it, it wraps whole within its column.
+  it wraps whole within its column. So may one that begins like over 1,000 others.
+- A match that's taller than its drawer is shortened like any other, even if it's the only one.
 - The drawers scroll together. A page is one row less than the shortest of them shows.
 - A drawn card that's taller than the screen scrolls. Above a ledger, a card is cut short at half
   the page.

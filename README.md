@@ -34,6 +34,18 @@ back to searching.
 
 At 80 by 24 the creatures need no searching or scrolling, which makes for the better trick.
 
+## Long titles
+On a terminal at least 80 wide, a drawer that's too full to show its names whole in one column gets
+two, and long names are shortened to fit, as in "One Flew Over th…". A column is 17 wide on a
+terminal of 80, and 27 on one of 120, so at 80 by 24 a list of 48 films needn't be scrolled.
+
+A search matches what's left out too, and brings up the whole title once the matches fit their
+drawer. The opening screen, the list that → opens and the cards never shorten a name to a column.
+
+Titles that begin alike keep their ends, as in "Harry Po… of Fire", or else the place where they
+differ, so that a guest doesn't see hers in two drawers. One that can't be told apart either way is
+shown whole, and wraps within its column. That takes more rows, so its drawer may scroll.
+
 ## "That's not my card"
 A guest who lies once too often is usually shown the wrong card. On the drawn card, on its ledger
 and on "No card fits", she has two keys for that.
@@ -54,7 +66,7 @@ it were hers, and fills the drawers so that every answer tells it about as much.
 at most six rounds with one lie, and eight with two, before any retry. src/game.stet has the
 reasoning, src/dealer.stet fills the drawers, and src/view.stet has the screens and keys.
 src/app.stet decides whether a key in a round is an answer or part of a search, and src/picker.stet
-keeps the list that → opens.
+keeps the list that → opens. src/shorten.stet decides what's left of a long name.
 
 ## What's proved
 For a list of any length, and any answers and denials:
@@ -65,6 +77,7 @@ For a list of any length, and any answers and denials:
 - Each round puts every item in exactly one drawer, and the drawers are equally full, give or take
   one. With no search, a drawer's listing is all of its items, and the grid that lays them out has
   exactly one row for each.
+- A name that's no wider than its column isn't shortened. Working out that width is only tested.
 - An item is ruled out exactly when her answers and denials would hold too many lies about it.
 - For any card, drawn or shown, the rounds that are picked out as lies are exactly those in which
   the drawer that she opened didn't hold it. A line of its ledger is red exactly if it's such a
@@ -98,15 +111,17 @@ the code that's proved, and nothing else, is only tested.
   number, the ledger's words and order, when the Catalog accuses her between rounds, when a digit
   opens a drawer, what the hints offer, which screen ← and Esc return to, how the mark moves, and
   that neither searching nor showing a card disturbs the game.
-- That scrolling reaches all of every entry, the whole name on the card and every round of the
-  ledger, on terminals from 40 by 16 up. With the creatures, that a smaller terminal either has
-  room for a whole game or says that it's too small. That the smallest have room for two retries and
-  a shown card.
+- That scrolling reaches every entry, all of each that isn't shortened, the whole name on the card
+  and every round of the ledger, on terminals from 40 by 16 up. With the creatures, that a smaller
+  terminal either has room for a whole game or says that it's too small. That the smallest have room
+  for two retries and a shown card.
+- Which drawers get two columns. That a shortened name keeps its beginning, stays within its column,
+  splits no character, can't be taken for another long name and is found by typing any part of it.
 - Reading a host's list: its order, that no entry is lost, and that an invisible character never
   makes a blank entry or a twin of another.
 - The numbers of rounds above, and that the drawers are shuffled afresh for each game and round.
 - That reading a list, searching and drawing don't crash. Their indexes and arithmetic are checked
   as the program runs, and a script plays a whole game with a million entries, with two retries and
-  a shown card.
+  a shown card. It also starts one with a million long titles.
 
 Of the colors, only the red of an accusation is tested.
