@@ -75,15 +75,14 @@ For a list of any length, and any answers and denials:
 - A retry allows one more lie, keeps her answers, denies just the card that was drawn and always
   leads to another round.
 - Each round puts every item in exactly one drawer, and the drawers are equally full, give or take
-  one. With no search, a drawer's listing is all of its items, and the grid that lays them out has
-  exactly one row for each.
-- A name that's no wider than its column isn't shortened. Working out that width is only tested.
+  one. With no search, a drawer lists all of its items, and its layout leaves none out.
+- A name that's no wider than its column isn't shortened. Working out that width is only tested, and
+  so is whether she can tell a shortened name from the others.
 - An item is ruled out exactly when her answers and denials would hold too many lies about it.
-- For any card, drawn or shown, the rounds that are picked out as lies are exactly those in which
-  the drawer that she opened didn't hold it. A line of its ledger is red exactly if it's such a
-  round or a denial of that card, and there are as many red lines as lies. A round's line has its ●
-  on the drawer that held the card, and a ✗ only on another that she opened. The lie that's picked
-  out as one too many is the first beyond the allowance.
+- The ledger for any card, drawn or shown, has one red line for each lie and for nothing else. A lie
+  is opening a drawer that didn't hold the card, or denying the card. A round's line has its ● on
+  the drawer that held the card, and a ✗ only on another that she opened. The lie that's picked out
+  as one too many is the first beyond the allowance. Numbering the rounds is only tested.
 - Every answer counts as a lie against some item that's still possible, and there are two retries
   at most, so the rounds can't go on for ever. Starting a game, trying again and working out the
   next round can't hang or crash, unless memory runs out.
@@ -96,14 +95,16 @@ For a list of any length, and any answers and denials:
   or else to the first match. The card that's shown is the marked one.
 - What she has searched for makes no difference to starting a game, to what opening a drawer does,
   or to the ending. For taking an answer back, it matters only whether the search is empty.
-- Typing any entry's name, from the start of a round, changes nothing but the search.
+- Typing any entry's name just as it's listed, from the start of a round, changes nothing but the
+  search. Other spellings aren't covered: typing H2O for "H₂O" can open drawer 2.
 - A search finds exactly those of a drawer's names that contain it, once both are evened out for
   case, accents and spacing. Searching for a whole name never hides it, in any spelling that the
   list would count as the same entry. Evening them out is only tested.
 
 The proofs stop short of the terminal: they cover what's worked out, and not which key asks for it
-or how it's drawn. They take the claims of Stet's libraries on trust. That a typed character reaches
-the code that's proved, and nothing else, is only tested.
+or how it's drawn. So it's only tested that no screen takes a typed character as a shortcut too.
+The proofs count any wrong drawer as a lie, even one that she opened by mistake, and they take the
+claims of Stet's libraries on trust.
 
 ## What's only tested
 - The keys and screens. A simulated guest plays by reading the screen, and whole evenings are
@@ -116,9 +117,10 @@ the code that's proved, and nothing else, is only tested.
   terminal either has room for a whole game or says that it's too small. That the smallest have room
   for two retries and a shown card.
 - Which drawers get two columns. That a shortened name keeps its beginning, stays within its column,
-  splits no character, can't be taken for another long name and is found by typing any part of it.
+  splits no character and is found by typing any part of it. That it can't be taken for another name
+  of over 17 columns. It can be taken for a shorter one: "The Addams Famil…" may be the sequel.
 - Reading a host's list: its order, that no entry is lost, and that an invisible character never
-  makes a blank entry or a twin of another.
+  makes a blank entry or a twin of another. REVIEWS.md has a list of flags that does lose entries.
 - The numbers of rounds above, and that the drawers are shuffled afresh for each game and round.
 - That reading a list, searching and drawing don't crash. Their indexes and arithmetic are checked
   as the program runs, and a script plays a whole game with a million entries, with two retries and
