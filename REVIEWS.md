@@ -54,3 +54,56 @@ Each of these is a gap that README.md or NOTES.md names or allows. I saw each, a
 7. **On the smallest terminals, some names can't be read whole.** At 80 by 11, a search's only match
    stays "Dr. Strangelove …". In the list that → opens, two entries of 400 characters that differ
    only at their ends look the same.
+
+## 2027-01-09, a second review, of commit 0df32fb
+Two slight bugs, in the order of a list and with the mouse's wheel. Neither changes which card is
+drawn. I found none in the game's rules, and no panic. The code is as it was for the review above,
+so its findings are still open.
+
+### What I tried
+- The built program in tmux, with the mouse, Home and End, Alt, pastes that hold digits and control
+  characters, Ctrl-Z and a resize before `fg`, closing the terminal, and redirected input and output.
+- About 60 searches spelled otherwise than the name, with curly quotes, dashes, ligatures and the
+  digits of six other scripts. A list given twice over, once with its accents as separate characters.
+- Lists of amounts, paths, Hebrew and Ukrainian names, and 5,000 words.
+- Long titles with digits on the shortest terminal of each width from 24 to 49, and of 79 and 80,
+  before and after two retries. Every drawer had a row of names, and no hint was cut off.
+- A model of the dealer in Python, over every run of answers, for 2 to 300 entries. It agrees with
+  README.md's six and eight rounds, and from 5 entries up it's within one round of the lower bound.
+- A million entries, 200,000 web addresses, 5,000 paragraphs and an entry of 1 MB. Each loads in
+  about a second or less, and scrolls a row in 30 ms or less.
+
+### Bugs
+1. **Numbers with a thousands separator are out of order.**
+   - Input: `printf '%s\n' '$100' '$500' '$1,000' '$2,000' '$32,000' '$1,000,000' > prizes.txt`
+   - Right answer: that order, since NOTES.md has "whole numbers by their value". A guest relies on
+     the order to find her choice without searching.
+   - What it did: $1,000, $1,000,000, $2,000, $32,000, $100, $500. Likewise, "20,000 Leagues" comes
+     before "300".
+2. **The mouse's wheel scrolls just one drawer.**
+   - Input: start a game with the creatures at 80 by 16, and turn the wheel down a notch over
+     drawer 1. In tmux, that's `tmux send-keys -l $'\e[<65;10;6M'`.
+   - Right answer: all four move, or none does. NOTES.md says "The drawers scroll together."
+   - What it did: drawer 1 moved three rows and the others stayed, and after ↓ they were still out
+     of step. So the room sees which drawer she's looking through. In the list that → opens, the
+     wheel and a click do nothing. Neither README.md nor NOTES.md mentions the mouse.
+
+### For the owner to decide
+The worst is first.
+1. **Hebrew or Arabic names may appear in the wrong drawer,** on a terminal that reorders
+   right-to-left text. I had no such terminal, so this isn't counted as a bug. I put the rows of a
+   round through FriBidi, an implementation of Unicode's reordering, with a list of eight Hebrew
+   names: `printf '%s\n' כלב חתול סוס פרה אריה נמר דוב זאב`. All eight crossed to the drawer beside
+   their own, and the drawers' numbers stayed put. An honest guest would then lie in every round.
+   The program sends nothing that turns reordering off or keeps the drawers apart. It's worth one
+   look on such a terminal. Are these lists meant to work?
+2. **Typing a name in full can mark another card, if it begins with /.** With the list /bin,
+   /home/usr, /usr and /usr/bin, press → at the end, and type "/usr" and Enter. It shows the ledger
+   for /home/usr. NOTES.md says that the / isn't part of the search, and also that the mark goes to
+   the entry that's spelled in full. Which should give way?
+3. **In a round, a short name can be buried among the longer ones that contain it.** With 5,000
+   words at 80 by 24, typing "in" gave over 150 matches in each drawer, and the word itself took
+   four presses of PgDn. She has nothing more to type. Should an exact match come first, or be
+   marked?
+4. **"Alphabetical order" doesn't hold for every alphabet.** The Ukrainian Євген and Іван come after
+   Яків, though Я is the last letter. "¡Three Amigos!" comes after "Zurich".
