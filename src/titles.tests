@@ -149,6 +149,19 @@ test "the titles of a series don't read the same" (seed: Int) {
     == creatures_and(45, ["Harry Po… of Fire", "Harry Po… Secrets", "Harry Po… Azkaban"]).sorted()
 }
 
+test "a shortened sequel doesn't pass for the original" (seed: Int) {
+  originals: List<Str> = ["The Addams Family", "Independence Day"]
+  sequels = ["The Addams Family 2", "Independence Day: Resurgence"]
+  guest = in_first_round(creatures_and(44, originals + sequels), seed)
+  expect all_of(cells_of(guest))
+    == creatures_and(44, originals + ["The Adda…Family 2", "Independ…surgence"]).sorted()
+}
+
+test "a sequel keeps its beginning if the original isn't listed" {
+  guest = in_first_round(creatures_and(47, ["The Addams Family 2"]))
+  expect all_of(cells_of(guest)) == creatures_and(47, ["The Addams Famil…"]).sorted()
+}
+
 test "a title that can't be shortened wraps within its column" {
   episodes = ["1 Episode 1", "1 Episode 2", "2 Episode 1", "2 Episode 2"]
   titles = episodes.map(episode => "The Simpsons, Season {episode}")
