@@ -1,3 +1,4 @@
+import text_search
 import extra/tui
 
 // Returns how each of these names is shown, in a list of them all.
@@ -61,33 +62,54 @@ table Piece | text: Str {
   family    | "👨‍👩‍👧"
 }
 
+fn spelled(pieces: [Piece]) -> Text { pieces.map(piece => piece.text).join("") }
+
 type Width = Int where 17 <= it <= 27
 
-// Whether a guest who chose this name could believe that the label shows it.
+// Whether a guest who chose this name could believe that the label shows it. She can't tell a gap
+// before the … from the end of her name.
 fn could_be(label: Str, name: Str) -> Bool {
   parts = label.split_text("…").list()
+  if label == "{name} …" { return true }
   name.starts_with(parts[0])
     and name.ends_with(parts[parts.size - 1])
     and parts.all(part => name.contains(part))
 }
 
-test "a shortened name fits its column, and could be no other long name" (
+test "a shortened name fits its column, and could be no other name" (
   lists: [List<Piece>; 8],
   width: Width,
 ) {
   (start, end) = (each("x", "Once upon a time, "), each("", ", a novel by X"))
-  names = lists.map(pieces => "{start}{pieces.map(piece => piece.text).join("")}{end}")
+  names = lists.map(pieces => "{start}{spelled(pieces)}{end}")
   catalog = Catalog.from_list("Tea\n{names.join("\n")}")
   for item, entry in catalog.entries {
     label = name_within(catalog, item, width)
     if label == entry.name { continue }
     expect tui.display_width(label) <= width < tui.display_width(entry.name)
     expect tui.display_width(label.cut_text("…").0) >= 7
-
-    long = catalog.entries.filter(other => tui.display_width(other.name) > 17)
-    expect long.filter(other => could_be(label, other.name)) == [entry]
+    expect catalog.entries.filter(other => could_be(label, other.name)) == [entry]
 
     characters = unicode.graphemes(entry.name).list()
     expect unicode.graphemes(label).all(character => character == "…" or characters.has(character))
+  }
+}
+
+// The other name is the title with some run of its characters left out, so it may have any length.
+test "a title reads differently beside another name just if it could be taken for that" (
+  pieces: List<Piece>,
+  width: Width,
+) {
+  title = "x{spelled(pieces.first_items(5))} and the long tale of its end"
+  characters = unicode.graphemes(title).list()
+  alone = shown([title], width)[0]
+  for cut in 1..characters.size {
+    for kept in 0..min(12, characters.size - cut) {
+      other = (characters[..cut] + characters.last_items(kept)).join("").words().list().join(" ")
+      if other == title { continue }
+      label = shown([title, other], width)[0]
+      expect not could_be(label, other)
+      expect label == alone or could_be(text_search.fold(alone), text_search.fold(other))
+    }
   }
 }
