@@ -35,10 +35,11 @@ None.
 - In a round, on a terminal at least 80 wide, a drawer that can't show all that it lists, whole and
   without scrolling, has two columns, however few names it lists. Each drawer decides for itself,
   and its columns are as wide as its own width allows.
-- A shortened name never reads as if it were another long entry, even ignoring case and accents, or
-  my choice would seem to be in two drawers (rule 2). If its beginning isn't enough, it keeps half a
-  column of that, and then its end, or else the place where it differs. If that isn't enough either,
-  it wraps whole within its column. So may one that begins like over 1,000 others.
+- A shortened name never reads as if it were another entry, however short, even ignoring case,
+  accents and a space before the …, or my choice would seem to be in two drawers (rule 2). If its
+  beginning isn't enough, it keeps half a column of that, and then its end, or else the place where
+  it differs. If that isn't enough either, it wraps whole within its column. So may one that begins
+  like over 1,000 other long names.
 - A match that's taller than its drawer is shortened like any other, even if it's the only one.
 - The drawers scroll together. A page is one row less than the shortest of them shows.
 - A drawn card that's taller than the screen scrolls. Above a ledger, a card is cut short at half

@@ -42,9 +42,10 @@ terminal of 80, and 27 on one of 120, so at 80 by 24 a list of 48 films needn't 
 A search matches what's left out too, and brings up the whole title once the matches fit their
 drawer. The opening screen, the list that → opens and the cards never shorten a name to a column.
 
-Titles that begin alike keep their ends, as in "Harry Po… of Fire", or else the place where they
-differ, so that a guest doesn't see hers in two drawers. One that can't be told apart either way is
-shown whole, and wraps within its column. That takes more rows, so its drawer may scroll.
+A title that begins like another entry keeps its end, as in "Harry Po… of Fire" or "The Adda…Family
+2", or else the place where they differ, so that a guest doesn't see hers in two drawers. One that
+can't be told apart either way is shown whole, and wraps within its column. That takes more rows, so
+its drawer may scroll.
 
 ## "That's not my card"
 A guest who lies once too often is usually shown the wrong card. On the drawn card, on its ledger
@@ -117,8 +118,8 @@ claims of Stet's libraries on trust.
   terminal either has room for a whole game or says that it's too small. That the smallest have room
   for two retries and a shown card.
 - Which drawers get two columns. That a shortened name keeps its beginning, stays within its column,
-  splits no character and is found by typing any part of it. That it can't be taken for another name
-  of over 17 columns. It can be taken for a shorter one: "The Addams Famil…" may be the sequel.
+  splits no character and is found by typing any part of it. That it can't be taken for any other
+  entry, long or short.
 - Reading a host's list: its order, that no entry is lost, and that an invisible character never
   makes a blank entry or a twin of another. REVIEWS.md has a list of flags that does lose entries.
 - The numbers of rounds above, and that the drawers are shuffled afresh for each game and round.

@@ -11,8 +11,8 @@ pub type Catalog {
   pub readonly widest_name: Size,         // in columns
   pub readonly has_drawer_numbers: Bool,  // whether a name contains the key that opens a drawer
   search_keys: List<Text>,
-  long_by_start: List<Size>,  // the long items, in the order of their search keys
-  long_by_end: List<Size>,    // the same, with each key read backward
+  long: Index,   // the items that may be shortened
+  short: Index,  // the rest, or nothing if there's no long item to be taken for one
 } where entries.size >= 2 and search_keys.size == entries.size
   claim every item, entry in @entries { @search_keys[item] == search_key(entry.name) }
   claim every entry in @entries { unicode.display_width(entry.name) <= @widest_name }
@@ -23,10 +23,13 @@ pub type Catalog {
 // What's left of a shortened name. Only the start is always there.
 pub data Excerpt { start: Text, middle: Text = "", end: Text = "" }
 
+// Items in the order of their search keys, and again with each key read backward.
+data Index { by_start: List<Size>, by_end: List<Size> }
+
 // A name of this width fits any column, so it's never shortened.
 const short_width = 17
 
-// The most names that one excerpt is compared with, so that a huge list is quick to draw.
+// The most long names that one excerpt is compared with, so that a huge list is quick to draw.
 const max_compared = 1000
 
 pub type ListError = too_short | control_character(line: Int)
@@ -103,11 +106,12 @@ pub fn Catalog.new(take listed: List<Entry>) -> Catalog {
   has_drawer_numbers =
     entries.any(entry => has_drawer_key(entry.name)) or search_keys.any(key => has_drawer_key(key))
 
-  long =
-    List.filled_by(entries.size, item => Size(item)).filter(item => is_long(entries[item].name))
+  items = List.filled_by(entries.size, item => Size(item))
+  long = items.filter(item => is_long(entries[item].name))
+  short = items.filter(item => not long.is_empty() and not is_long(entries[item].name))
   Catalog {
-    long_by_start: long.sorted_by(item => search_keys[item][..]),
-    long_by_end: long.sorted_by(item => search_keys[item].bytes.reversed()),
+    long: Index.new(long, search_keys),
+    short: Index.new(short, search_keys),
     entries,
     widest_name,
     has_drawer_numbers,
@@ -192,32 +196,53 @@ pub fn Catalog.find_spelled(self, items: [Size], query: Str) -> Size? {
   exact else items.find_where(item => @search_keys[item] == wanted)
 }
 
-// Returns the long items that a guest could take this excerpt for, ignoring case and accents. It's
-// none if too many begin like it, and too many end like it, to look through them.
+// Returns the items that a guest could take this excerpt for, ignoring case and accents. It's none
+// if too many long names begin like it, and too many end like it, to look through them.
 pub fn Catalog.lookalikes(self, excerpt: Excerpt) -> List<Size>? {
   // The bars keep a space beside a cut, which a key would drop.
-  start = Text(search_key("{excerpt.start}|").trim_suffix("|"))
-  middle = Text(search_key("|{excerpt.middle}|").trim_prefix("|").trim_suffix("|"))
-  end = Text(search_key("|{excerpt.end}").trim_prefix("|"))
+  wanted = Excerpt {
+    start: search_key("{excerpt.start}|").trim_suffix("|"),
+    middle: search_key("|{excerpt.middle}|").trim_prefix("|").trim_suffix("|"),
+    end: search_key("|{excerpt.end}").trim_prefix("|"),
+  }
 
-  same_start = equal_range(@long_by_start, copy start.bytes, item => {
-    copy @search_keys[item].bytes.first_items(start.size)
+  long = @long.candidates(wanted, @search_keys)
+  if long.size > max_compared { return none }
+  short = @short.candidates(wanted, @search_keys)
+  long.filter(item => wanted.fits(@search_keys[item]))
+    + short.filter(item => wanted.fits(@search_keys[item]))
+}
+
+// A space before a … looks just like the end of a name.
+fn Excerpt.fits(self, key: Str) -> Bool {
+  (key.contains(@middle) or key.ends_with(@middle.trim_end()))
+    and (key.starts_with(@start) or key == @start.trim_end())
+    and key.ends_with(@end)
+}
+
+fn Index.new(items: [Size], keys: [Text]) -> Index {
+  Index {
+    by_start: items.sorted_by(item => keys[item][..]),
+    by_end: items.sorted_by(item => keys[item].bytes.reversed()),
+  }
+}
+
+// Returns the items that begin like the excerpt, or those that end like it if they're fewer.
+fn Index.candidates(self, wanted: Excerpt, keys: [Text]) -> [Size] {
+  size = wanted.start.size
+  same_start = equal_range(@by_start, copy wanted.start.bytes, item => {
+    copy concat([keys[item].bytes.first_items(size), " "]).first_items(size)
   })
 
-  same_end = equal_range(@long_by_end, end.bytes.reversed(), item => {
-    @search_keys[item].bytes.last_items(end.size).reversed()
+  same_end = equal_range(@by_end, wanted.end.bytes.reversed(), item => {
+    keys[item].bytes.last_items(wanted.end.size).reversed()
   })
 
-  fewer = if same_start.size <= same_end.size { same_start } else { same_end }
-  if fewer.size > max_compared { return none }
-  fewer.filter(item => {
-    key = @search_keys[item]
-    key.starts_with(start) and key.ends_with(end) and key.contains(middle)
-  })
+  if same_start.size <= same_end.size { same_start } else { same_end }
 }
 
 // Returns the items whose `part` is `wanted`. They have to be in the order of their parts.
-fn equal_range(items: [Size], wanted: List<u8>, part: fn(Size) -> List<u8>) -> [Size] {
+fn equal_range(items: [Size], take wanted: List<u8>, part: fn(Size) -> List<u8>) -> [Size] {
   rest = items[items.partition_point(item => part(item) < wanted)..]
   rest[..rest.partition_point(item => part(item) == wanted)]
 }

@@ -122,15 +122,16 @@ fn lookalike_names(catalog: Catalog, excerpt: Excerpt) -> List<Text> {
   items.map(item => catalog.entries[item].name).sorted()
 }
 
-test "an excerpt could be any long name that has its parts, in any case and with any accents" {
+test "an excerpt could be any name that has its parts, in any case and with any accents" {
   (flies, rings, lords) =
     ("THE LÖRD OF THE FLIES", "The Lord of the Rings", "The Lords of the Rings")
   catalog = Catalog.from_list("{flies}\n{rings}\n{lords}\nThe Lord\nThe Lord…")
   expect lookalike_names(catalog, Excerpt { start: "The Lord" })
-    == [flies, rings, lords, "The Lord…"]
-  expect lookalike_names(catalog, Excerpt { start: "The Lord " }) == [flies, rings]
+    == [flies, "The Lord", rings, lords, "The Lord…"]
+  expect lookalike_names(catalog, Excerpt { start: "The Lord " }) == [flies, "The Lord", rings]
   expect lookalike_names(catalog, Excerpt { start: "The Lord", end: "Rings" }) == [rings, lords]
   expect lookalike_names(catalog, Excerpt { start: "The Lord", middle: " Fl" }) == [flies]
+  expect lookalike_names(catalog, Excerpt { start: "The Lord", middle: " Flies " }) == [flies]
   expect lookalike_names(catalog, Excerpt { start: "The Lord", middle: " li" }).is_empty()
 }
 
@@ -149,8 +150,10 @@ test "an excerpt's lookalikes are those that a look at every name finds" (
   halves: [(List<Piece>, List<Piece>); 12],
   parts: [List<Piece>; 3],
 ) {
-  names = halves.map(((first, last)) => "{spelled(first)}{"-".repeat(18)}{spelled(last)}")
-  catalog = Catalog.from_list("tea\n{names.join("\n")}")
+  dashes = "-".repeat(each(1, 18))
+  names = halves.map(((first, last)) => "{spelled(first)}{dashes}{spelled(last)}")
+    + ["One Flew Over the Cuckoo's Nest"]
+  catalog = Catalog.from_list(names.join("\n"))
   [start, middle, end] =
     parts.map(part => spelled(part.first_items(2))) else panic("there are three")
   expect lookalike_names(catalog, Excerpt { start, middle, end })
@@ -160,7 +163,7 @@ test "an excerpt's lookalikes are those that a look at every name finds" (
       .sorted()
 }
 
-test "an excerpt isn't compared with over a thousand names" {
+test "an excerpt isn't compared with over a thousand long names" {
   count = each(1000, 1001)
   catalog = Catalog.from_list(List.filled_by(count, at => "The long beginning {at}").join("\n"))
   expect (catalog.lookalikes(Excerpt { start: "The long" }) is none) == (count == 1001)

@@ -29,10 +29,22 @@ test "names that begin alike keep their ends, unless the column has room to tell
   expect shown(titles, 27) == ["Harry Potter and the Goble…", "HARRY POTTER AND THE CHAMB…"]
 }
 
-test "a short name is always whole, so only one with a … in it can be mistaken" {
+test "a title keeps its end if its beginning could be a short name" {
   title = "Close Encounters of the Third Kind"
-  expect shown([title, "Close Encounters"]) == ["Close Encounters…", "Close Encounters"]
-  expect shown([title, "Close Encounters…"]) == ["Close En…ird Kind", "Close Encounters…"]
+  other = each("Close Encounters", "Close Encounters…", "CLOSE ENCOUNTERS!")
+  expect shown([title, other]) == ["Close En…ird Kind", other]
+  expect shown([title, "Close Encounter"]) == ["Close Encounters…", "Close Encounter"]
+}
+
+test "a space before the … doesn't tell a title from a name that ends there" {
+  expect shown(["The Last Knight Rides Again", "The Last Knight"])
+    == ["The Last…es Again", "The Last Knight"]
+}
+
+test "short names that merely begin like a title don't change it, however many they are" {
+  titles = ["The Complete Works, Volume 1, Revised", "The Complete Works, Volume 11, Revised"]
+  others = List.filled_by(1500, at => "The Company {at}")
+  expect shown(titles[..] + others.map(name => name[..]))[..2] == shown(titles)
 }
 
 test "names that also end alike keep the place where they differ" {
