@@ -62,10 +62,11 @@ fn visible_form(name: Str) -> Text {
 
 fn with_single_spaces(text: Str) -> Text { unicode.words(text).list().join(" ") }
 
-// Sorts by letters, and by the value of any numbers, so that "Apollo 9" comes before "Apollo 11".
-fn sort_key(name: Str) -> Text {
+// Sorts search keys by their letters, and by the value of any numbers, so that "Apollo 9" comes
+// before "Apollo 11".
+fn sort_key(searched: Str) -> Text {
   var key = List<u8>()
-  for run in search_key(name).bytes.chunks_by(byte => byte.is_digit()) {
+  for run in searched.bytes.chunks_by(byte => byte.is_digit()) {
     significant = run[run.skip(0, "0")..]
     if run[0].is_digit() { key.extend(significant.size.zero_pad(4)) }
     key.extend(significant)
@@ -78,7 +79,9 @@ fn sort_key(name: Str) -> Text {
 fn entry_key(name: Str) -> Text { unicode.name_key(visible_form(name)) }
 
 // This ignores accents as well.
-fn search_key(text: Str) -> Text { text_search.fold(entry_key(text)) }
+fn search_key(text: Str) -> Text { loosened(entry_key(text)) }
+
+fn loosened(key: Str) -> Text { text_search.fold(key) }
 
 // Whether a guest might see this name with a … in it.
 fn is_long(name: Str) -> Bool {
@@ -87,18 +90,28 @@ fn is_long(name: Str) -> Bool {
 
 fn has_drawer_key(text: Str) -> Bool { text.chars.any(char => Drawer.of_key(char) is not none) }
 
+// Working out keys takes most of the time that a huge list needs, so it's done once for each entry.
+type Keyed { entry: Entry, key: Text }
+  claim @key == search_key(@entry.name)
+
 // Keeps only the first of any entries that read the same, since a guest couldn't tell which of them
 // was hers.
 pub fn Catalog.new(take listed: List<Entry>) -> Catalog {
-  var entries = List<Entry>(), seen = Set<Text>()
+  var kept = List<Keyed>(), seen = Set<Text>()
   for entry in take listed {
     key = entry_key(entry.name)
-    if not key.is_empty() and seen.add(key) { entries.push(entry) }
+    if not key.is_empty() and seen.add(key) { kept.push(Keyed { entry, key: loosened(key) }) }
   }
 
-  if entries.size < 2 { fail ListError.too_short }
-  entries.sort_by(entry => sort_key(entry.name))
-  search_keys = entries.map(entry => search_key(entry.name))
+  if kept.size < 2 { fail ListError.too_short }
+  kept.sort_by(keyed => sort_key(keyed.key))
+  var entries = List<Entry>(), search_keys = List<Text>()
+  for keyed in take kept {
+    Keyed { entry, key } = take keyed
+    entries.push(entry)
+    search_keys.push(key)
+  }
+
   widest_name = entries.map(entry => unicode.display_width(entry.name)).max()
     else panic("there are two entries")
 
