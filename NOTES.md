@@ -17,6 +17,8 @@ None.
    raised allowance.
 9. A name that fits its column is never shortened.
 10. I can find my choice by typing any part of its name, shown or not.
+11. My choice never seems to be in two drawers, or in a drawer that doesn't hold it, whether names
+    are shortened or my terminal reorders right-to-left text.
 
 ## Other rules
 - There are four drawers, and items that are ruled out stay in them.
@@ -36,11 +38,13 @@ None.
   without scrolling, has two columns, however few names it lists. Each drawer decides for itself,
   and its columns are as wide as its own width allows.
 - A shortened name never reads as if it were another entry, however short, even ignoring case,
-  accents and a space before the …, or my choice would seem to be in two drawers (rule 2). If its
+  accents and a space before the …, or my choice would seem to be in two drawers (rule 11). If its
   beginning isn't enough, it keeps half a column of that, and then its end, or else the place where
   it differs. If that isn't enough either, it wraps whole within its column. So may one that begins
   like over 1,000 other long names.
 - A match that's taller than its drawer is shortened like any other, even if it's the only one.
+- A right-to-left name starts at the left of its column, like any other, and each row of one that
+  wraps has the whole name's direction. The card, a denial and the search keep its direction too.
 - The drawers scroll together. A page is one row less than the shortest of them shows.
 - A drawn card that's taller than the screen scrolls. Above a ledger, a card is cut short at half
   the page.

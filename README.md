@@ -47,6 +47,18 @@ A title that begins like another entry keeps its end, as in "Harry Po… of Fire
 can't be told apart either way is shown whole, and wraps within its column. That takes more rows, so
 its drawer may scroll.
 
+## Hebrew and Arabic
+Many terminals reorder each row that has right-to-left text. So a name with such text is sent
+between Unicode's invisible isolates, which keep it in its own drawer and column, reading in the
+direction of its first letter. A list with no such text is sent without them.
+
+This was checked by putting the built program's rows through FriBidi, an implementation of Unicode's
+reordering, both as left-to-right rows and with the direction of each row's first letter. That's
+test/reorder.py, which is skipped where FriBidi isn't installed. Generated lists go through a small
+model of the same rules. It hasn't been seen on a real terminal that reorders, and terminals differ:
+one may ignore the isolates, or show the letters backward because it reorders nothing. So try a
+round on yours first. Below 40 columns, a denied name that wraps in the ledger may be jumbled.
+
 ## "That's not my card"
 A guest who lies once too often is usually shown the wrong card. On the drawn card, on its ledger
 and on "No card fits", she has two keys for that.
@@ -67,7 +79,8 @@ it were hers, and fills the drawers so that every answer tells it about as much.
 at most six rounds with one lie, and eight with two, before any retry. src/game.stet has the
 reasoning, src/dealer.stet fills the drawers, and src/view.stet has the screens and keys.
 src/app.stet decides whether a key in a round is an answer or part of a search, and src/picker.stet
-keeps the list that → opens. src/shorten.stet decides what's left of a long name.
+keeps the list that → opens. src/shorten.stet decides what's left of a long name, and
+src/direction.stet keeps a right-to-left one in its place.
 
 ## What's proved
 For a list of any length, and any answers and denials:
@@ -120,6 +133,7 @@ claims of Stet's libraries on trust.
 - Which drawers get two columns. That a shortened name keeps its beginning, stays within its column,
   splits no character and is found by typing any part of it. That it can't be taken for any other
   entry, long or short.
+- That a right-to-left name stays in its place when its row is reordered, as described above.
 - Reading a host's list: its order, that no entry is lost, and that an invisible character never
   makes a blank entry or a twin of another. REVIEWS.md has a list of flags that does lose entries.
 - The numbers of rounds above, and that the drawers are shuffled afresh for each game and round.

@@ -3,6 +3,7 @@ import unicode
 import extra/term_ui as ui
 import extra/tui { Frame, Run, Style }
 import ./catalog { Catalog }
+import ./direction
 import ./shorten
 
 const mark_width = 2
@@ -85,7 +86,11 @@ pub fn show(catalog: Catalog, fronts: [Front], may_shorten: Bool = false) {
     for pair in fronts.chunks(2) {
       ui.row(height: :fill, () => {
         for front in pair {
-          drawer(front, (columns, rows) => names(catalog, front, columns, rows, shortens))
+          drawer(
+            front,
+            margin: 0,
+            (columns, rows) => names(catalog, front, columns, rows, shortens),
+          )
         }
       })
     }
@@ -95,7 +100,7 @@ pub fn show(catalog: Catalog, fronts: [Front], may_shorten: Bool = false) {
 // Draws one drawer, with the name at position `mark` marked and in view. When a key asks to move
 // the mark, it calls `move_mark` with the distance.
 pub fn show_marked(catalog: Catalog, front: Front, mark: Size, move_mark: fn(Int)) {
-  drawer(front, (width, height) => {
+  drawer(front, margin: 1, (width, height) => {
     count = front.items.size
     grid = Grid.new(count, catalog.widest_name + mark_width, width, height)
     wraps = catalog.widest_name + mark_width >= width  // The last column is left for a scrollbar.
@@ -165,10 +170,8 @@ fn wrapped_rows(name: Str, width: Size) -> Size {
 }
 
 fn marked_name(catalog: Catalog, front: Front, at: Size, is_marked: Bool, wraps: Bool) {
-  ui.row(() => {
-    ui.label(if is_marked { "► " } else if wraps { "• " } else { "  " }, style: front.style)
-    ui.text(catalog.entries[front.items[at]].name, style: Style { bold: is_marked }, width: :fill)
-  })
+  bullet = Run { text: if is_marked { "►" } else if wraps { "•" } else { " " }, style: front.style }
+  ui.row(() => bulleted(bullet, catalog.entries[front.items[at]].name, Style { bold: is_marked }))
 }
 
 // A list that's alone on the screen needs only this, since it takes PgUp and PgDn by itself.
@@ -184,8 +187,8 @@ fn scroll_all(lists: [Text], rows: Int) {
   for list in lists { ui.scroll_by(list, rows) }
 }
 
-// Calls `inside` with the width and height that are left between the edges.
-fn drawer(front: Front, inside: fn(Size, Size)) {
+// Calls `inside` with the width and height that are left between the edges, after the left margin.
+fn drawer(front: Front, margin: Size, inside: fn(Size, Size)) {
   ui.column(width: :fill, height: :fill, () => {
     plate = Run {
       text: " {front.label} ",
@@ -194,7 +197,7 @@ fn drawer(front: Front, inside: fn(Size, Size)) {
 
     edge("╭", plate, "╮", front.style)
     ui.row(height: :fill, () => {
-      side(2, front.style)
+      side(1 + margin, front.style)
       ui.with_size((width, height) => inside(width, height))
       side(1, front.style)
     })
@@ -221,8 +224,8 @@ fn side(width: Size, style: Style) {
 }
 
 fn names(catalog: Catalog, front: Front, width: Size, height: Size, shortens: Bool) {
-  // The last column is left for a scrollbar.
-  room: Size = max(width - 1, 0)
+  // Each name comes after a space, which takes the first column. The last is left for a scrollbar.
+  room: Size = max(width - 2, 0)
   grid = Grid.new(front.items.size, catalog.widest_name, room, height)
   halves = Grid.in_two(front.items.size, room, height)
   needs_one_column = catalog.widest_name >= halves.cell_width
@@ -236,7 +239,8 @@ fn names(catalog: Catalog, front: Front, width: Size, height: Size, shortens: Bo
     if catalog.widest_name > room {
       wrapped_name(shown.join(""), front.style)
     } else {
-      ui.label(shown.map(name => unicode.pad_end(name, grid.cell_width)).join("").trim_end())
+      cells = shown.map(name => unicode.pad_end(direction.after_space(name), grid.cell_width))
+      ui.label(cells.join("").trim_end())
     }
   })
 }
@@ -250,12 +254,12 @@ fn fits_one_column(catalog: Catalog, items: [Size], width: Size, height: Size) -
 
 fn shortened_names(catalog: Catalog, front: Front, grid: Grid) {
   width: Size = grid.cell_width - 1
-  ui.scroll_list(front.id, grid.rows, takes_focus: false, row => ui.row(gap: 1, () => {
+  ui.scroll_list(front.id, grid.rows, takes_focus: false, row => ui.row(() => {
     for at in grid.positions(row, front.items.size) {
       name = shorten.name_within(catalog, front.items[at], width)
-      ui.column(width: :fixed(width), () => {
+      ui.column(width: :fixed(grid.cell_width), () => {
         if tui.display_width(name) <= width {
-          ui.label(name)
+          ui.label(direction.after_space(name))
         } else {
           wrapped_name(name, front.style)
         }
@@ -267,9 +271,15 @@ fn shortened_names(catalog: Catalog, front: Front, grid: Grid) {
 // The bullet shows where the name begins.
 fn wrapped_name(name: Str, style: Style) {
   ui.row(() => {
-    ui.label("• ", style)
-    ui.text(name, width: :fill)
+    ui.label(" ")
+    bulleted(Run { text: "•", style }, name, Style {})
   })
+}
+
+// Fills the rest of a row with the bullet, a space and the name.
+fn bulleted(bullet: Run, name: Str, style: Style) {
+  ui.label(if direction.is_indented(name) { bullet.text } else { "{bullet.text} " }, bullet.style)
+  direction.paragraph(name, style, width: :fill)
 }
 
 test "a grid has a place for each name" (count: u8, widest: u8, width: u8, height: u8) {

@@ -3,6 +3,7 @@ import extra/term_ui as ui
 import extra/tui { Run, Style }
 import ./cabinet
 import ./catalog { Catalog, Entry }
+import ./direction
 import ./drawers { Drawer }
 import ./game { Game, Round, is_untrue, lies_told }
 import ./look
@@ -37,7 +38,7 @@ pub fn card_and_ledger(catalog: Catalog, game: Game, item: Size) {
 fn card(entry: Entry, item: Size) {
   ui.panel("No. {item + 1}", padding: (1, 0), border_style: look.brass, () => {
     ui.label("")
-    ui.text(entry.name, style: look.brass, align: :center)
+    direction.paragraph(entry.name, look.brass, align: :center)
     if not entry.note.is_empty() {
       ui.text(entry.note, style: Style { italic: true }, align: :center)
     }
@@ -123,7 +124,7 @@ fn ledger_line(catalog: Catalog, game: Game, at: Size, item: Size) -> List<Run>?
 }
 
 fn denial_line(denied: Entry, is_hers: Bool, accusation: Str) -> Run {
-  start = "You denied {tui.truncate(denied.name, denied_name_width)}"
+  start = "You denied{direction.after_space(tui.truncate(denied.name, denied_name_width))}"
   if is_hers {
     Run { text: "{start}, but it was yours. {accusation}", style: accusing }
   } else {

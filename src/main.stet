@@ -9,6 +9,7 @@ import extra/term_ui as ui
 import ./app { App }
 import ./catalog { Catalog }
 import ./creatures { creatures }
+import ./direction
 import ./view
 
 // Reads the mind of a guest who has chosen an item, even if she lies.
@@ -24,11 +25,13 @@ const time_to_stop = 5s
 // Takes over the terminal, runs the view until it ends, and then puts the terminal back.
 fn run_on_screen(edit app: App) -> ui.Ending {
   (ending, received) = terminal.full_screen(time_to_stop, screen => with ScreenIo = screen.io() {
-    ui.run(
-      edit app,
-      ui.Options { uses_alt: false },
-      (edit draft, edit provider) => with ui.View = edit provider { view.show(edit draft) },
-    )
+    with ScreenIo = direction.Isolating {} {
+      ui.run(
+        edit app,
+        ui.Options { uses_alt: false },
+        (edit draft, edit provider) => with ui.View = edit provider { view.show(edit draft) },
+      )
+    }
   })
 
   // If a signal stopped the program, it exits by that signal once main has returned.

@@ -118,8 +118,9 @@ table Piece   | text: Str {
   points      | "\u{5d1}\u{5b0}\u{5b1}\u{5b2}\u{5b3}\u{5b4}\u{5b5}\u{5b6}\u{5b7}\u{5b8}\u{5b9}\u{5bb}\u{5bc}\u{5bd}\u{5bf}\u{5c1}"
 }
 
+// A search's cursor goes with its text, to where the next letter will appear.
 fn is_in_name(char: Char) -> Bool {
-  char is '…' or Piece.all.any(piece => piece.text.chars.has(char))
+  char is '…' | '▏' or Piece.all.any(piece => piece.text.chars.has(char))
 }
 
 // Returns the row with each name reordered by itself, in its own cells.

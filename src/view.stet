@@ -3,6 +3,7 @@ import extra/term_ui as ui
 import extra/tui { Run, Style }
 import ./app { App, Reveal }
 import ./cabinet { Front }
+import ./direction
 import ./drawers { Deal, Drawer }
 import ./eye
 import ./finale
@@ -183,7 +184,8 @@ fn with_matches(label: Str, search: Search, count: Size) -> Text {
 
 fn search_line(search: Search, invitation: Str) {
   if search.is_active() {
-    ui.label(" Search: {search.query}{if search.mode is :typing { "▏" } else { "" }}")
+    cursor = if search.mode is :typing { "▏" } else { "" }
+    ui.label(" Search:{direction.after_space("{search.query}{cursor}")}")
   } else {
     ui.label(" {invitation}", style: look.muted)
   }

@@ -100,7 +100,7 @@ class Terminal:
         expected = "\n".join(self.placed())
         for name in names:
             assert name in expected, (name, expected)
-        expected = re.sub("|".join(names), lambda name: name[0][::-1], expected)
+        expected = re.sub("|".join(map(re.escape, names)), lambda name: name[0][::-1], expected)
         assert self.seen() == expected.split("\n"), "\n".join(["", expected] + self.seen())
 
     def drawer_with(self, name):
