@@ -97,6 +97,19 @@ test "digits are searched for, and showing the drawn card doesn't deny it" {
   expect guest.screen.contains("Choose one of these") and guest.query() == ""
 }
 
+test "plain digits find raised, lowered and circled ones, and the exact spelling is marked" {
+  var guest = at_ending(Catalog.from_list("x²\nx₂\nx2\nAlien³\nRoom ④"))
+  (typed, matches, name) = each(
+    ("x2", "3 matches", "x2"),
+    ("x²", "3 matches", "x²"),
+    ("alien3", "1 match", "Alien³"),
+    ("room 4", "1 match", "Room ④"),
+  )
+  guest.press("{right}{typed}")
+  expect guest.screen.contains("5 cards") and guest.plates() == ["Catalog · {matches}"]
+  expect guest.screen.contains("► {name} ")
+}
+
 test "Esc goes from a shown card to the search that found it" {
   var guest = at_ending(creatures())
   guest.press("{right}ot{down}")

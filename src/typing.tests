@@ -128,6 +128,15 @@ test "a digit of another script counts, since it's found by typing ours" {
   expect words_shown(guest) == ["Apollo"]
 }
 
+test "a lowered digit is found by typing a plain one, which gives no answer" (seed: Int) {
+  var guest = in_first_round(Catalog.from_list("H₂O\nCO₂\nNH₃\nCH₄"), seed)
+  guest.press("h2o")
+  expect_round(guest, 1, "h2o")
+  expect words_shown(guest) == ["H₂O"]
+  guest.press("\r{guest.find("H₂O")}")
+  expect_round(guest, 2, "")
+}
+
 test "after Enter, her search stays in view and scrolls, and a second Enter changes nothing" {
   var guest = in_first_round(numbers(2000))
   guest.press("1")
