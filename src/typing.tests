@@ -137,6 +137,52 @@ test "a lowered digit is found by typing a plain one, which gives no answer" (se
   expect_round(guest, 2, "")
 }
 
+// Each is a row of numerals, with the value of its first and the step to the next.
+const numerals = [
+  ("⁰¹²³⁴⁵⁶⁷⁸⁹", 0, 1),
+  ("₀₁₂₃₄₅₆₇₈₉", 0, 1),
+  ("⓪①②③④⑤⑥⑦⑧⑨⑩⑪⑫⑬⑭⑮⑯⑰⑱⑲⑳㉑㉒㉓㉔㉕㉖㉗㉘㉙㉚㉛㉜㉝㉞㉟㊱㊲㊳㊴㊵㊶㊷㊸㊹㊺㊻㊼㊽㊾㊿", 0, 1),
+  ("⓿❶❷❸❹❺❻❼❽❾❿⓫⓬⓭⓮⓯⓰⓱⓲⓳⓴", 0, 1),
+  ("⓵⓶⓷⓸⓹⓺⓻⓼⓽⓾", 1, 1),
+  ("🄋➀➁➂➃➄➅➆➇➈➉", 0, 1),
+  ("🄌➊➋➌➍➎➏➐➑➒➓", 0, 1),
+  ("㉈㉉㉊㉋㉌㉍㉎㉏", 10, 10),
+  ("０１２３４５６７８９", 0, 1),
+  ("𝟎𝟏𝟐𝟑𝟒𝟓𝟔𝟕𝟖𝟗", 0, 1),
+  ("൦൧൨൩൪൫൬൭൮൯", 0, 1),
+]
+
+test "a numeral counts as its plain digits, in a search, in the order and as a key" {
+  (row, first, step) = each(numerals)
+  for at, numeral in row.char_list() {
+    (name, value) = ("No {numeral}x", first + at * step)
+    catalog = Catalog.from_list("{name}\nTea")
+    var guest = in_first_round(catalog)
+    guest.press("no {value}x")
+    expect_round(guest, 1, "no {value}x")
+    expect guest.screen.count("· 1 match ") == 1 and guest.screen.contains(name)
+    expect catalog.has_drawer_numbers == "{value}".chars.any(digit => digit is '1'..='4')
+
+    in_order: List<Text> = ["No {value}w", name, "No {value}y", "No {value + 1}"]
+    listed = Catalog.from_list(in_order.reversed().join("\n")).entries
+    expect listed.map(entry => entry.name) == in_order
+  }
+}
+
+test "so does a digit that's part of a sign" {
+  (name, typed) = each(("90 ㎡", "90 m2"), ("⑶ Tea", "(3) tea"), ("⒉ Tea", "2. tea"))
+  var guest = in_first_round(Catalog.from_list("{name}\nCocoa"))
+  guest.press(typed)
+  expect_round(guest, 1, typed)
+  expect guest.screen.count("· 1 match ") == 1
+}
+
+test "words and fractions aren't digits" {
+  var guest = in_first_round(Catalog.from_list("Eleven\n½\n¾\n⅟\nⅣ"))
+  guest.press("1")
+  expect_round(guest, 2, "")
+}
+
 test "after Enter, her search stays in view and scrolls, and a second Enter changes nothing" {
   var guest = in_first_round(numbers(2000))
   guest.press("1")
