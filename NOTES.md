@@ -12,7 +12,7 @@ None.
 6. It learns only from the drawers that I open and the cards that I deny, and never from what I
    search for or show.
 7. Typing any entry's name, from the start of a round, never gives an answer or takes one back,
-   whatever the list.
+   whatever the list, even if I type plain digits for its raised, lowered or circled ones.
 8. When it tries again, it names my choice if all my lies, false denials included, are within the
    raised allowance.
 9. A name that fits its column is never shortened.
@@ -52,11 +52,12 @@ None.
   waits until it's larger.
 - A search matches any part of a name, ignoring case and accents. It's cleared at each answer.
 - A / that begins a search isn't part of it. After Enter, a / begins a new one.
-- A list counts as having the digits 1 to 4 if it has them in another script, such as ３, since
-  typing 3 finds that.
-- With such a list, every round begins with digits being typed, even one that ← brings back, and the
-  screen always says what a digit will do. After Enter she may still scroll, and a second Enter
-  changes nothing. Space or Backspace goes back to searching even if the search is empty.
+- A circled number counts as its digits, so ⑫ is 12, and a sign with a digit in it as its plain
+  spelling, so ㎡ is m2. Shortened names aren't told apart by just how a digit is written.
+- If a list has the digits 1 to 4, every round begins with digits being typed, even one that ←
+  brings back, and the screen always says what a digit will do. After Enter she may still scroll,
+  and a second Enter changes nothing. Space or Backspace goes back to searching even if the search
+  is empty.
 - The hints offer ←, Tab and → only where they work. For ←, a / with nothing after it counts as an
   empty search.
 - Between rounds, the Catalog says that she has lied only if that's so whatever she chose. A false

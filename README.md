@@ -32,6 +32,11 @@ If any entry has one of the digits 1 to 4, digits go into the search, as letters
 drawer, press Enter and then its number. After Enter, any other character, Backspace or Esc goes
 back to searching.
 
+A raised, lowered or circled digit counts as that digit, as one of another script does: in a search,
+in the list's order and for that Enter. So "h2o" finds "H₂O", though "x²", "x₂" and "x2" stay three
+entries. Words and fractions, such as "Eleven" and "½", don't count as digits, so typing "11" or
+"1/2" for one finds nothing, and can open a drawer.
+
 At 80 by 24 the creatures need no searching or scrolling, which makes for the better trick.
 
 ## Long titles
@@ -109,11 +114,12 @@ For a list of any length, and any answers and denials:
   or else to the first match. The card that's shown is the marked one.
 - What she has searched for makes no difference to starting a game, to what opening a drawer does,
   or to the ending. For taking an answer back, it matters only whether the search is empty.
-- Typing any entry's name just as it's listed, from the start of a round, changes nothing but the
-  search. Other spellings aren't covered: typing H2O for "H₂O" can open drawer 2.
+- Typing any entry's name, from the start of a round, changes nothing but the search. That holds for
+  the name as it's listed, and as it's evened out for a search. That this turns "H₂O" into "h2o" is
+  only tested.
 - A search finds exactly those of a drawer's names that contain it, once both are evened out for
-  case, accents and spacing. Searching for a whole name never hides it, in any spelling that the
-  list would count as the same entry. Evening them out is only tested.
+  case, accents, spacing and digits. Searching for a whole name never hides it, in any spelling that
+  the list would count as the same entry. Evening them out is only tested.
 
 The proofs stop short of the terminal: they cover what's worked out, and not which key asks for it
 or how it's drawn. So it's only tested that no screen takes a typed character as a shortcut too.

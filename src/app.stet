@@ -237,7 +237,7 @@ pub fn App.handle(edit self, event: Event) -> Bool {
   // Until she presses Enter, no character of a name touches the game, or acts as Enter.
   claim if old @search.mode is not :finished
       and event is :key(:char(char), _)
-      and @catalog.entries.any(entry => entry.name.chars.has(char)) {
+      and @catalog.needs_typing(char) {
     identical(self, App { ..old self, search: @search }) and @search.mode is not :finished
   }
 

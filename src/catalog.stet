@@ -2,6 +2,7 @@
 import text_search
 import unicode
 import ./drawers { Drawer }
+import ./numbers
 
 // `note` is a line for the item's card. A host's entries have none.
 pub data Entry { name: Text, note: Text = "" }
@@ -18,6 +19,9 @@ pub type Catalog {
   claim every entry in @entries { unicode.display_width(entry.name) <= @widest_name }
   claim @has_drawer_numbers or every entry in @entries {
     every char in entry.name.chars { Drawer.of_key(char) is none }
+  }
+  claim @has_drawer_numbers or every key in @search_keys {
+    every char in key.chars { Drawer.of_key(char) is none }
   }
 
 // What's left of a shortened name. Only the start is always there.
@@ -78,14 +82,19 @@ fn sort_key(searched: Str) -> Text {
 // Two spellings with the same key are the same name.
 fn entry_key(name: Str) -> Text { unicode.name_key(visible_form(name)) }
 
-// This ignores accents as well.
+// This ignores accents as well, and how a digit is written.
 fn search_key(text: Str) -> Text { loosened(entry_key(text)) }
 
-fn loosened(key: Str) -> Text { text_search.fold(key) }
+fn loosened(key: Str) -> Text { text_search.fold(numbers.with_plain_digits(key)) }
 
 // Whether a guest might see this name with a … in it.
 fn is_long(name: Str) -> Bool {
   unicode.display_width(name) > short_width or name.contains("…")
+}
+
+// Whether she may need this character for some name, as it's listed or as a search reads it.
+pub spec fn Catalog.needs_typing(self, char: Char) -> Bool {
+  @entries.any(entry => entry.name.chars.has(char) or search_key(entry.name).chars.has(char))
 }
 
 fn has_drawer_key(text: Str) -> Bool { text.chars.any(char => Drawer.of_key(char) is not none) }
@@ -115,7 +124,7 @@ pub fn Catalog.new(take listed: List<Entry>) -> Catalog {
   widest_name = entries.map(entry => unicode.display_width(entry.name)).max()
     else panic("there are two entries")
 
-  // A digit of another script, such as ３, is found by typing 3.
+  // A digit such as ３ or ³ is found by typing 3.
   has_drawer_numbers =
     entries.any(entry => has_drawer_key(entry.name)) or search_keys.any(key => has_drawer_key(key))
 
