@@ -43,6 +43,10 @@ test "a character that isn't drawn makes no new entry" {
   expect names("fig\ntea\n{ghost}") == ["fig", "tea"]
 }
 
+test "nor does a tag that's no part of a flag" {
+  expect names("Tea\nTea\u{200b}\nTea\u{e0067}\nCocoa") == ["Cocoa", "Tea"]
+}
+
 // The letters that reach the terminal when a name is drawn.
 fn drawn(name: Str) -> Text {
   var frame = tui.Frame.new((12, 1))

@@ -22,6 +22,12 @@ pub fn numbers(count: Int) -> Catalog {
   Catalog.from_list(List.filled_by(count, at => "{at + 1}").join("\n"))
 }
 
+// The flag of a region, such as "gbwls" for Wales.
+pub fn flag(code: Str) -> Text {
+  tags = code.bytes.map(byte => "{Char.of(0xe_0000 + u32(byte)) else panic("it's a tag")}")
+  "🏴{tags.join("")}\u{e007f}"
+}
+
 // Two drawers are empty in each of its rounds.
 pub fn coffee_and_tea() -> Catalog { Catalog.from_list("Coffee\nTea") }
 

@@ -1,7 +1,9 @@
 // The → key, with which she shows her own card and reads the ledger for it.
 import ./catalog { Catalog }
 import ./creatures { creatures }
-import ./guest { Guest, Window, coffee_and_tea, down, left, numbers, page_down, page_up, right, up }
+import ./guest {
+  Guest, Window, coffee_and_tea, down, flag, left, numbers, page_down, page_up, right, up,
+}
 
 const escape = "\x1b"
 
@@ -108,6 +110,15 @@ test "plain digits find raised, lowered and circled ones, and the exact spelling
   guest.press("{right}{typed}")
   expect guest.screen.contains("5 cards") and guest.plates() == ["Catalog · {matches}"]
   expect guest.screen.contains("► {name} ")
+}
+
+test "each of the Six Nations' flags is a card, and pasting one marks it" {
+  flags: List<Text> = [flag("gbeng"), flag("gbsct"), flag("gbwls"), "🇮🇪", "🇫🇷", "🇮🇹"]
+  count = each(6, 3)
+  var guest = at_ending(Catalog.from_list(flags[..count].join("\n")))
+  guest.press("{right}\x1b[200~{flag("gbwls")}\x1b[201~")
+  expect guest.screen.contains("{count} cards") and guest.marked() == flag("gbwls")
+  expect guest.plates() == ["Catalog · 1 match"]
 }
 
 test "Esc goes from a shown card to the search that found it" {
