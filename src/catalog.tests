@@ -1,4 +1,5 @@
 import extra/tui
+import ./guest { flag }
 
 fn names(list: Str) -> List<Text> { Catalog.from_list(list).entries.map(entry => entry.name) }
 
@@ -63,6 +64,87 @@ test "whatever character is in a list, no entry is drawn blank or just like anot
     shown = names("a\nab\n{char}\n{char}ab\na{char}b\nab{char}").map(name => drawn(name))
     expect not shown.has("") and Set.of(shown).size == shown.size
   }
+}
+
+// In each pair, the two differ only by characters that are invisible alone, but look different.
+fn distinct_pairs() -> List<(Text, Text)> {
+  [
+    (flag("gbeng"), flag("gbsct")),
+    (flag("ustx"), "🏴"),
+    ("🐻\u{200d}❄\u{fe0f}", "🐻❄\u{fe0f}"),  // a polar bear, or a bear and a snowflake
+    ("👩🏽\u{200d}🚀", "👩🏽🚀"),
+    ("👨\u{200d}👩\u{200d}👧", "👨\u{200d}👩👧"),
+    ("❤\u{fe0f}", "❤"),  // a picture, or a narrow sign
+    ("⭐\u{fe0e}", "⭐"),
+    ("نامه\u{200c}ای", "نامهای"),  // Persian for "a letter", or "names"
+    ("بَ\u{200c}ب", "بَب"),
+    ("ه\u{200d}", "ه"),
+    ("क्\u{200d}ष", "क्ष"),
+    ("क्\u{200c}ष", "क्ष"),
+    ("葛\u{e0100}", "葛\u{e0101}"),  // two forms of a character, as in surnames
+    ("ᠠ\u{180b}", "ᠠ"),
+  ]
+}
+
+// None of these changes the end of any name above.
+table Ghost  | text: Str {
+  space      | "\u{200b}"
+  non_joiner | "\u{200c}"
+  direction  | "\u{200f}"
+  tag        | "\u{e0067}"
+  end_of_tag | "\u{e007f}"
+  grapheme   | "\u{34f}"
+}
+
+test "names that look different are different entries, and invisible additions aren't" (
+  ghosts: [List<Ghost>; 2],
+) {
+  (one, other) = each(distinct_pairs())
+  (start, end) = each(("", ""), ("Go ", "!"))
+  before = ghosts[0].map(ghost => ghost.text).join("")
+  after = ghosts[1].first_items(2).map(ghost => ghost.text).join("")
+  plain = ["{start}{one}{end}", "{start}{other}{end}"]
+  haunted = [one, other].map(name => "{start}{before}{name}{after}{end}")
+  expect names((plain[..] + haunted).join("\n")).sorted() == plain.sorted()
+}
+
+test "a joiner or a selector makes no new entry where it changes nothing" {
+  (name, twin) = each(
+    ("tea", "t\u{200d}e\u{200c}a\u{fe0f}"),
+    ("tea", "tea\u{fe0e}\u{e0100}"),
+    ("⭐", "⭐\u{fe0f}"),
+    ("❤", "❤\u{fe0e}"),
+    ("❤\u{fe0f}", "❤\u{fe0f}\u{fe0f}"),
+    ("🐻", "🐻\u{200d}"),
+    ("🐻🐻", "🐻\u{200c}🐻"),
+    ("🏃\u{200d}♂\u{fe0f}", "🏃\u{200d}♂"),
+    ("🏳\u{fe0f}\u{200d}🌈", "🏳\u{200d}🌈"),
+    ("🏴", "🏴\u{e0067}\u{e0062}"),
+    ("Tea", flag("gbwls").replace("🏴", "Tea")),
+    ("روزها", "روز\u{200c}ها"),  // This letter never joins the next.
+    ("کتاب", "ک\u{200d}تاب"),
+    ("نامه\u{200c}ای", "نامه\u{200c}\u{200c}ای"),
+    ("क्", "क्\u{200c}"),
+  )
+  expect names("fig\n{name}\n{twin}").sorted() == ["fig", name].map(text => Text(text)).sorted()
+}
+
+// The planes that are left out have only ideographs, private characters or none.
+test "whatever character it follows, one that changes a name's width makes a new entry" {
+  addition = each("\u{fe0f}", "\u{200d}🔥")
+  for code in 0x21..0x2_0000 {
+    char = Char.of(u32(code)) else continue
+    (name, bare) = ("{char}{addition}", "{char}{addition[3..]}")
+    if tui.display_width(name) != tui.display_width(bare) {
+      expect names("fig\n{name}\n{bare}").size == 3
+    }
+  }
+}
+
+test "a search needs no joiner or selector, but tells flags apart" {
+  (one, other) = each(distinct_pairs())
+  is_flag = one.starts_with("🏴")
+  expect found("{one}\n{other}", one).size == if is_flag { 1 } else { 2 }
 }
 
 // Each has two spellings, which are one entry.
