@@ -19,6 +19,8 @@ None.
 10. I can find my choice by typing any part of its name, shown or not.
 11. My choice never seems to be in two drawers, or in a drawer that doesn't hold it, whether names
     are shortened or my terminal reorders right-to-left text.
+12. No entry is dropped from my list unless it differs from another only in case, in a gap or in a
+    way that can't be seen.
 
 ## Other rules
 - There are four drawers, and items that are ruled out stay in them.
@@ -26,9 +28,13 @@ None.
 - The game ends as soon as just one item is possible, even if she has lies left.
 - The drawers hold equally many items, give or take one, so a list of two or three leaves some
   empty. Opening an empty one is a lie like any other.
-- Entries that differ only in case, in the width of a gap or in invisible characters are one entry,
-  spelled as the first was. Accents make a different entry. No list is refused for having such
-  twins, and the later ones are dropped without a word.
+- Entries that differ only in case, in the width of a gap or invisibly are one entry, spelled as the
+  first was. Accents make a different entry. No list is refused for having such twins, and the later
+  ones are dropped without a word.
+- These invisible characters make a different entry: a flag's tags, one that joins or parts emoji,
+  cursive letters or an Indic cluster, and a selector that changes an emoji to a sign or back, or
+  picks a form of a Chinese, Mongolian or Myanmar letter. A soft hyphen doesn't. A search tells
+  flags apart, and ignores the rest.
 - Any of Unicode's line breaks ends a line of a list. Lines that would look blank are skipped.
 - A list is refused, with exit code 1, if it can't be read, isn't UTF-8, has a control character
   other than white space, or has fewer than two different entries.

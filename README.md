@@ -12,9 +12,13 @@ To play with a list of your own, put an entry on each line of a UTF-8 file:
     printf 'Tea\nCoffee\nCocoa\nLemonade\nCider\n' > drinks.txt
     tmp/main drinks.txt
 
-Entries that differ only in case, in the width of a gap or in invisible characters count as one, so
-only the first of "Weiß" and "Weiss" is kept. But letters from different alphabets stay apart even
-if they look alike, as a Latin "A" and a Cyrillic "А" do, and a guest can't tell which is hers.
+Entries that differ only in case, in the width of a gap or in a way that can't be seen count as one,
+so only the first of "Weiß" and "Weiss" is kept. But letters from different alphabets stay apart
+even if they look alike, as a Latin "A" and a Cyrillic "А" do, and a guest can't tell which is hers.
+
+An invisible character makes a new entry only where it changes what's drawn, as in the flags of
+England, Scotland and Wales, a joined emoji or a Persian word. That goes by Unicode's rules and not
+by your font, so a terminal that lacks those flags shows three black ones.
 
 | Key | What it does |
 |-|-|
@@ -140,8 +144,8 @@ claims of Stet's libraries on trust.
   splits no character and is found by typing any part of it. That it can't be taken for any other
   entry, long or short.
 - That a right-to-left name stays in its place when its row is reordered, as described above.
-- Reading a host's list: its order, that no entry is lost, and that an invisible character never
-  makes a blank entry or a twin of another. REVIEWS.md has a list of flags that does lose entries.
+- Reading a host's list: its order, that no entry is lost, and that an invisible character makes a
+  new entry only where it changes what's drawn, and never a blank one.
 - The numbers of rounds above, and that the drawers are shuffled afresh for each game and round.
 - That reading a list, searching and drawing don't crash. Their indexes and arithmetic are checked
   as the program runs, and a script plays a whole game with a million entries, with two retries and

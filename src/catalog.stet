@@ -3,6 +3,7 @@ import text_search
 import unicode
 import ./drawers { Drawer }
 import ./numbers
+import ./visible
 
 // `note` is a line for the item's card. A host's entries have none.
 pub data Entry { name: Text, note: Text = "" }
@@ -47,25 +48,6 @@ ListError is Shown {
   }
 }
 
-const blank_braille: Char = '\u{2800}'
-
-// What a person sees of a name, with each run of blanks as one space.
-fn visible_form(name: Str) -> Text {
-  var visible = ""
-  for grapheme in unicode.graphemes(name) {
-    // This isn't drawn at all, as with an accent that has no letter to carry it.
-    if unicode.display_width(grapheme) == 0 and not grapheme.is_blank() { continue }
-    for char in grapheme.chars {
-      if unicode.is_default_ignorable(char) or unicode.category(char) is :format { continue }
-      visible.push_char(if char == blank_braille { ' ' } else { char })
-    }
-  }
-
-  with_single_spaces(visible)
-}
-
-fn with_single_spaces(text: Str) -> Text { unicode.words(text).list().join(" ") }
-
 // Sorts search keys by their letters, and by the value of any numbers, so that "Apollo 9" comes
 // before "Apollo 11".
 fn sort_key(searched: Str) -> Text {
@@ -80,12 +62,14 @@ fn sort_key(searched: Str) -> Text {
 }
 
 // Two spellings with the same key are the same name.
-fn entry_key(name: Str) -> Text { unicode.name_key(visible_form(name)) }
+fn entry_key(name: Str) -> Text { unicode.name_key(visible.form(name)) }
 
-// This ignores accents as well, and how a digit is written.
+// This ignores accents and joiners as well, and how a digit is written.
 fn search_key(text: Str) -> Text { loosened(entry_key(text)) }
 
-fn loosened(key: Str) -> Text { text_search.fold(numbers.with_plain_digits(key)) }
+fn loosened(key: Str) -> Text {
+  text_search.fold(numbers.with_plain_digits(visible.without_joiners(key)))
+}
 
 // Whether a guest might see this name with a … in it.
 fn is_long(name: Str) -> Bool {
@@ -150,7 +134,7 @@ pub fn Catalog.from_list(text: Str) -> Catalog {
   var entries = List<Entry>()
   plain = text.trim_prefix("\u{feff}").replace("\r\n", "\n")
   for index, line in unicode.split_where(plain, is_line_break) {
-    name = with_single_spaces(line)
+    name = visible.with_single_spaces(line)
 
     // These would all be drawn as the same mark.
     if name.chars.any(char => char is '\u{0}'..='\u{1f}' | '\u{7f}'..='\u{9f}') {

@@ -72,6 +72,7 @@ fn distinct_pairs() -> List<(Text, Text)> {
     (flag("gbeng"), flag("gbsct")),
     (flag("ustx"), "🏴"),
     ("🐻\u{200d}❄\u{fe0f}", "🐻❄\u{fe0f}"),  // a polar bear, or a bear and a snowflake
+    ("🇮\u{200c}🇪", "🇮🇪"),
     ("👩🏽\u{200d}🚀", "👩🏽🚀"),
     ("👨\u{200d}👩\u{200d}👧", "👨\u{200d}👩👧"),
     ("❤\u{fe0f}", "❤"),  // a picture, or a narrow sign
@@ -79,6 +80,7 @@ fn distinct_pairs() -> List<(Text, Text)> {
     ("نامه\u{200c}ای", "نامهای"),  // Persian for "a letter", or "names"
     ("بَ\u{200c}ب", "بَب"),
     ("ه\u{200d}", "ه"),
+    ("ب\u{200c}ـ", "بـ"),
     ("क्\u{200d}ष", "क्ष"),
     ("क्\u{200c}ष", "क्ष"),
     ("葛\u{e0100}", "葛\u{e0101}"),  // two forms of a character, as in surnames
@@ -131,7 +133,7 @@ test "a joiner or a selector makes no new entry where it changes nothing" {
 
 // The planes that are left out have only ideographs, private characters or none.
 test "whatever character it follows, one that changes a name's width makes a new entry" {
-  addition = each("\u{fe0f}", "\u{200d}🔥")
+  addition = each("\u{fe0f}", "\u{200d}🔥", "\u{200c}🏽")
   for code in 0x21..0x2_0000 {
     char = Char.of(u32(code)) else continue
     (name, bare) = ("{char}{addition}", "{char}{addition[3..]}")
