@@ -15,6 +15,14 @@ test "entries are sorted by their letters and by the value of their numbers" {
   expect names("1000000000\n999999999") == ["999999999", "1000000000"]
 }
 
+test "commas between thousands don't part a number" {
+  in_order: List<Text> = each(
+    ["$100", "$500", "$1,000", "$2,000", "$32,000", "$1,000,000"],
+    ["1,2,3 Go", "1,50", "300", "1,000", "1001", "20,000 Leagues"],
+  )
+  expect names(in_order.reversed().join("\n")) == in_order
+}
+
 test "blank lines, spare blanks and a byte-order mark are dropped" {
   expect names("\u{feff}fig\r\n\r\n \u{200b} \n  ice \t cream \r\n") == ["fig", "ice cream"]
 }
