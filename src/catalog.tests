@@ -23,6 +23,47 @@ test "commas between thousands don't part a number" {
   expect names(in_order.reversed().join("\n")) == in_order
 }
 
+// `zeros` spreads the values over several sizes, since most generated numbers are small.
+data Amount { digits: u16, zeros: ZeroCount, has_commas: Bool }
+type ZeroCount = Int where 0 <= it <= 9
+
+fn Amount.value(self) -> Int { Int(@digits) * Int(10).pow(@zeros) }
+
+fn Amount.text(self) -> Text {
+  if @has_commas { @value().with_commas() } else { "{@value()}" }
+}
+
+test "names are in the order of their numbers' values, with or without commas" (
+  pairs: [(Amount, Amount); 8],
+) {
+  between = each(".", " ", ", ", ",,", "-")
+  var values: Map<Text, (Int, Int)> =
+    Map.of_pairs([("$0{between}0", (0, 0)), ("$999{between}9", (999, 9))])
+  for (first, second) in pairs {
+    values["${first.text()}{between}{second.text()}"] = (first.value(), second.value())
+  }
+
+  listed = names(values.keys().join("\n"))
+  expect listed.map(name => values.get(name) else panic("it was listed")).is_sorted()
+}
+
+test "a comma joins only one to three digits to exactly three" {
+  (before, after) = (each(1..=5), each(1..=5))
+  name = "{"7".repeat(before)},{"5".repeat(after)}"
+  value = "7".repeat(before) + if before <= 3 and after == 3 { "555" } else { "" }
+  in_order: List<Text> = [value, "{name}!", "{value}x"]
+  expect names(in_order.reversed().join("\n")) == in_order
+}
+
+test "a number ends at its last whole group, and another may begin there" {
+  in_order: List<Text> = each(
+    ["999", "1,000,00", "1,000,0000 a", "1,000,7", "1001"],
+    ["1,2344", "1,2,345", "1,2346"],
+    ["1234,567889", "1234,567,890", "1234,567891", "1235"],
+  )
+  expect names(in_order.reversed().join("\n")) == in_order
+}
+
 test "blank lines, spare blanks and a byte-order mark are dropped" {
   expect names("\u{feff}fig\r\n\r\n \u{200b} \n  ice \t cream \r\n") == ["fig", "ice cream"]
 }
