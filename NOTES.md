@@ -38,8 +38,7 @@ None.
 - Any of Unicode's line breaks ends a line of a list. Lines that would look blank are skipped.
 - A list is refused, with exit code 1, if it can't be read, isn't UTF-8, has a control character
   other than white space, or has fewer than two different entries.
-- Entries are shown in alphabetical order, with whole numbers by their value. A long one wraps,
-  unless its drawer shortens it.
+- A long entry wraps, unless its drawer shortens it.
 - In a round, on a terminal at least 80 wide, a drawer that can't show all that it lists, whole and
   without scrolling, has two columns, however few names it lists. Each drawer decides for itself,
   and its columns are as wide as its own width allows.

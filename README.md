@@ -20,6 +20,11 @@ An invisible character makes a new entry only where it changes what's drawn, as 
 England, Scotland and Wales, a joined emoji or a Persian word. That goes by Unicode's rules and not
 by your font, so a terminal that lacks those flags shows three black ones.
 
+Entries are listed in alphabetical order, with whole numbers by their value. One to three digits,
+followed by groups of a comma and exactly three digits, are one whole number, so $500 comes before
+$1,000. Any other comma, a full stop or a space parts two numbers, so "1,50" and "1.000" both sort
+as a 1 and then another number. This affects only the order: a search for "1000" doesn't find 1,000.
+
 | Key | What it does |
 |-|-|
 | Tab | Allows one lie or two, before a game. After one, denies the card and makes it try again |

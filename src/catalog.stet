@@ -49,10 +49,11 @@ ListError is Shown {
 }
 
 // Sorts search keys by their letters, and by the value of any numbers, so that "Apollo 9" comes
-// before "Apollo 11".
+// before "Apollo 11", and "$500" before "$1,000".
 fn sort_key(searched: Str) -> Text {
   var key = List<u8>()
-  for run in searched.bytes.chunks_by(byte => byte.is_digit()) {
+  joined = numbers.without_thousands_commas(searched)
+  for run in joined.chunks_by(byte => byte.is_digit()) {
     significant = run[run.skip(0, "0")..]
     if run[0].is_digit() { key.extend(significant.size.zero_pad(4)) }
     key.extend(significant)

@@ -39,3 +39,16 @@ pub fn with_plain_digits(text: Str) -> Text {
 
   plain
 }
+
+// Leaves out each comma that has one to three digits before it and exactly three after it.
+pub fn without_thousands_commas(text: [u8]) -> List<u8> {
+  if not text.has(',') { return text }
+  runs = text.chunks_by(byte => byte.is_digit()).list()
+  var joined = List<u8>()
+  for at, run in runs {
+    is_in_number = run == "," and at > 0 and runs[at - 1].size <= 3 and runs.get(at + 1)?.size == 3
+    if not is_in_number { joined.extend(run) }
+  }
+
+  joined
+}
