@@ -107,17 +107,19 @@ test "a shortened name fits its column, and could be no other name" (
   }
 }
 
+fn as_listed(name: Str) -> Text { name.words().list().join(" ") }
+
 // The other name is the title with some run of its characters left out, so it may have any length.
 test "a title reads differently beside another name just if it could be taken for that" (
   pieces: List<Piece>,
   width: Width,
 ) {
-  title = "x{spelled(pieces.first_items(5))} and the long tale of its end"
+  title = as_listed("x{spelled(pieces.first_items(5))} and the long tale of its end")
   characters = unicode.graphemes(title).list()
   alone = shown([title], width)[0]
   for cut in 1..characters.size {
     for kept in 0..min(12, characters.size - cut) {
-      other = (characters[..cut] + characters.last_items(kept)).join("").words().list().join(" ")
+      other = as_listed((characters[..cut] + characters.last_items(kept)).join(""))
       if other == title { continue }
       label = shown([title, other], width)[0]
       expect not could_be(label, other)
