@@ -17,6 +17,8 @@ pub type Catalog {
   short: Index,  // the rest, or nothing if there's no long item to be taken for one
 } where entries.size >= 2 and search_keys.size == entries.size
   claim every item, entry in @entries { @search_keys[item] == search_key(entry.name) }
+  // The same again, with the step between spelled out, which keeps the proofs of searching quick.
+  claim every item, entry in @entries { @search_keys[item] == loosened(entry_key(entry.name)) }
   claim every entry in @entries { unicode.display_width(entry.name) <= @widest_name }
   claim @has_drawer_numbers or every entry in @entries {
     every char in entry.name.chars { Drawer.of_key(char) is none }
@@ -86,7 +88,7 @@ fn has_drawer_key(text: Str) -> Bool { text.chars.any(char => Drawer.of_key(char
 
 // Working out keys takes most of the time that a huge list needs, so it's done once for each entry.
 type Keyed { entry: Entry, key: Text }
-  claim @key == search_key(@entry.name)
+  claim @key == search_key(@entry.name) and @key == loosened(entry_key(@entry.name))
 
 // Keeps only the first of any entries that read the same, since a guest couldn't tell which of them
 // was hers.
@@ -165,10 +167,6 @@ pub fn Catalog.search(self, items: [Size], query: Str) -> List<Size> {
 
   if query.is_empty() { return items }
   wanted = search_key(query)
-  prove every item, entry in @entries {
-    if entry_key(entry.name) == entry_key(query) { @search_keys[item] == wanted }
-  }
-
   items.filter(item => @search_keys[item].contains(wanted))
 }
 
@@ -192,10 +190,6 @@ pub fn Catalog.find_spelled(self, items: [Size], query: Str) -> Size? {
 
   wanted = search_key(query)
   spelling = entry_key(query)
-  prove every item, entry in @entries {
-    if entry_key(entry.name) == spelling { @search_keys[item] == wanted }
-  }
-
   exact = items.find_where(item => {
     @search_keys[item] == wanted and entry_key(@entries[item].name) == spelling
   })

@@ -18,7 +18,7 @@ const pictographs: List<Int> =
 const viramas: List<Int> = unicode.property_ranges("Grapheme_Link") else panic("Unicode has it")
 
 fn is_among(char: Char, ranges: [Int]) -> Bool {
-  ranges.chunks(2).any(range => range[0] <= Int(char) <= range[1])
+  ranges.chunks(2).any(range => range is [first, last] and first <= Int(char) <= last)
 }
 
 fn is_invisible(char: Char) -> Bool {
