@@ -94,7 +94,8 @@ at most six rounds with one lie, and eight with two, before any retry. src/game.
 reasoning, src/dealer.stet fills the drawers, and src/view.stet has the screens and keys.
 src/app.stet decides whether a key in a round is an answer or part of a search, and src/picker.stet
 keeps the list that → opens. src/shorten.stet decides what's left of a long name, and
-src/direction.stet keeps a right-to-left one in its place.
+src/direction.stet keeps a right-to-left one in its place. src/visible.stet decides which invisible
+characters count, and src/numbers.stet reads a name's digits.
 
 ## What's proved
 For a list of any length, and any answers and denials:
