@@ -1,6 +1,6 @@
 // Whole evenings on the screen, beside a plain model that's written from the spec. The model knows
 // only the keys that were pressed, and what the drawers were seen to hold.
-import ./guest { Guest, ctrl_h, down, left, right, up }
+import ./guest { Guest, backspace, ctrl_h, ctrl_n, down, escape, left, right, up }
 
 const drinks = ["ale", "cider", "cocoa", "gin", "mead", "milk", "port", "rum", "tea"]
 
@@ -150,31 +150,31 @@ fn Model.enter(edit self) {
   }
 }
 
-fn make_while_showing(move: Move, edit player: Guest, edit model: Model) {
+fn make_while_showing(move: Move, edit guest: Guest, edit model: Model) {
   edit showing = model.showing else panic("she hasn't pressed →")
   match move {
     :answer(drawer) | :digit(drawer) => {
-      player.press("{drawer.number}")
+      guest.press("{drawer.number}")
       showing.search_for("{showing.query}{drawer.number}", model.names)
     }
     :letter(drink) | :browse(drink) | :answer_for(drink) => {
       typed = if move is :letter(_) { drinks[drink][..1] } else { drinks[drink] }
-      player.press(typed)
+      guest.press(typed)
       showing.search_for(showing.query + typed, model.names)
     }
     :erase(is_ctrl_h) => {
-      player.press(if is_ctrl_h { ctrl_h } else { "\x7f" })
+      guest.press(if is_ctrl_h { ctrl_h } else { backspace })
       showing.search_for(showing.query[..max(showing.query.size - 1, 0)], model.names)
     }
     :arrow(is_down) => {
-      player.press(if is_down { down } else { up })
+      guest.press(if is_down { down } else { up })
       next = showing.mark + if is_down { 1 } else { -1 }
       if not showing.is_on_ledger and 0 <= next < showing.listed(model.names).size {
         showing.mark = next
       }
     }
     :escape => {
-      player.press("\x1b")
+      guest.press(escape)
       if showing.is_on_ledger {
         showing.is_on_ledger = false
       } else if showing.is_searching {
@@ -185,33 +185,33 @@ fn make_while_showing(move: Move, edit player: Guest, edit model: Model) {
       }
     }
     :enter => {
-      player.press("\r")
+      guest.press("\r")
       if showing.is_on_ledger { return model.leave_game() }
       showing.is_on_ledger = not showing.listed(model.names).is_empty()
     }
     :restart => {
-      player.press("\x0e")
+      guest.press(ctrl_n)
       model.leave_game()
     }
-    :tab => player.press("\t")
-    :back => player.press(left)
-    :show_mine => player.press(right)
+    :tab => guest.press("\t")
+    :back => guest.press(left)
+    :show_mine => guest.press(right)
   }
 }
 
-fn make(move: Move, edit player: Guest, edit model: Model) {
-  if model.showing is not none { return make_while_showing(move, edit player, edit model) }
+fn make(move: Move, edit guest: Guest, edit model: Model) {
+  if model.showing is not none { return make_while_showing(move, edit guest, edit model) }
   match move {
     :answer(opened) => {
-      if model.is_asking() and model.has_digits { make(:enter, edit player, edit model) }
-      make(:digit(opened), edit player, edit model)
+      if model.is_asking() and model.has_digits { make(:enter, edit guest, edit model) }
+      make(:digit(opened), edit guest, edit model)
     }
     :answer_for(drink) => if model.is_asking() and drink < model.names.size {
-      make(:escape, edit player, edit model)
-      make(:answer(Drawer.all[player.find(model.names[drink]) - 1]), edit player, edit model)
+      make(:escape, edit guest, edit model)
+      make(:answer(Drawer.all[guest.find(model.names[drink]) - 1]), edit guest, edit model)
     }
     :digit(opened) => {
-      player.press("{opened.number}")
+      guest.press("{opened.number}")
       if model.digit_answers() {
         model.answers.push(Answer { drawers: model.drawers, opened })
         model.search_for("")
@@ -220,23 +220,23 @@ fn make(move: Move, edit player: Guest, edit model: Model) {
       }
     }
     :letter(drink) => {
-      player.press(drinks[drink][..1])
+      guest.press(drinks[drink][..1])
       model.search_for(model.query + drinks[drink][..1])
     }
     :erase(is_ctrl_h) => {
-      player.press(if is_ctrl_h { ctrl_h } else { "\x7f" })
+      guest.press(if is_ctrl_h { ctrl_h } else { backspace })
       model.search_for(model.query[..max(model.query.size - 1, 0)])
     }
     :escape => {
-      player.press("\x1b")
+      guest.press(escape)
       model.search_for("")
     }
     :enter => {
-      player.press("\r")
+      guest.press("\r")
       model.enter()
     }
     :tab => {
-      player.press("\t")
+      guest.press("\t")
       if not model.is_playing {
         model.allowance = if model.allowance == 1 { 2 } else { 1 }
       } else if model.can_retry() {
@@ -250,55 +250,55 @@ fn make(move: Move, edit player: Guest, edit model: Model) {
       }
     }
     :show_mine => {
-      player.press(right)
+      guest.press(right)
       if model.can_argue() { model.showing = Showing {} }
     }
-    :arrow(is_down) => player.press(if is_down { down } else { up })
+    :arrow(is_down) => guest.press(if is_down { down } else { up })
     :back => {
-      player.press(left)
+      guest.press(left)
       is_retry_last = model.retries.last()?.answers == model.answers.size
       if model.can_go_back() and is_retry_last and model.retries.pop() is some(undone) {
         model.enters_since_end = undone.enters_since_end
         model.search_for("")
       } else if model.can_go_back() and model.answers.pop() is some(undone) {
-        expect player.drawers() == undone.drawers
+        expect guest.drawers() == undone.drawers
         model.search_for("")
       }
     }
     :restart => {
-      player.press("\x0e")
+      guest.press(ctrl_n)
       model.leave_game()
     }
     :browse(drink) => {
-      make(:escape, edit player, edit model)
-      before = player.drawers()
-      player.press("{drinks[drink]}{down}\x1b")
-      expect player.drawers() == before
+      make(:escape, edit guest, edit model)
+      before = guest.drawers()
+      guest.press("{drinks[drink]}{down}{escape}")
+      expect guest.drawers() == before
     }
   }
 
-  if model.query.is_empty() { model.drawers = player.drawers() }
+  if model.query.is_empty() { model.drawers = guest.drawers() }
 }
 
-fn expect_agreement(player: Guest, model: Model) {
-  screen = player.screen
+fn expect_agreement(guest: Guest, model: Model) {
+  screen = guest.screen
   times = ["once", "twice", "three times", "four times"][model.allowed() - 1]
   expect screen.contains("← back") == model.can_go_back()
-  expect player.hints().contains("Tab") == (model.can_retry() or not model.is_playing)
-  expect player.hints().contains("→") == model.can_argue()
-  expect player.app.search.query == model.query
+  expect guest.hints().contains("Tab") == (model.can_retry() or not model.is_playing)
+  expect guest.hints().contains("→") == model.can_argue()
+  expect guest.app.search.query == model.query
   if model.showing is some(showing) {
     listed = showing.listed(model.names)
     expect screen.contains("So you say it was") == showing.is_on_ledger
     if showing.is_on_ledger {
-      expect player.card() == listed[showing.mark]
-        and player.ledger() == model.ledger(listed[showing.mark])
+      expect guest.card() == listed[showing.mark]
+        and guest.ledger() == model.ledger(listed[showing.mark])
     } else {
-      expect player.drawers() == [listed] and screen.contains("Search:") == showing.is_searching
+      expect guest.drawers() == [listed] and screen.contains("Search:") == showing.is_searching
       expect if listed.is_empty() {
         not screen.contains("►")
       } else {
-        player.marked() == listed[showing.mark]
+        guest.marked() == listed[showing.mark]
       }
     }
 
@@ -307,7 +307,7 @@ fn expect_agreement(player: Guest, model: Model) {
 
   // There's room for 71 characters, of which the cursor takes one until Enter.
   is_cut = model.query.size > if model.is_after_enter { 71 } else { 70 }
-  expect player.query() == if is_cut { "{model.query[..70]}…" } else { model.query }
+  expect guest.query() == if is_cut { "{model.query[..70]}…" } else { model.query }
   if not model.is_playing {
     expect screen.contains(" {model.names.size} cards") and screen.contains("(•) {times}")
     return
@@ -323,13 +323,13 @@ fn expect_agreement(player: Guest, model: Model) {
       })
 
       expect accused == if model.enters_since_end == 2 { model.lies(choice) } else { [] }
-      if model.enters_since_end == 2 { expect player.ledger() == model.ledger(choice) }
+      if model.enters_since_end == 2 { expect guest.ledger() == model.ledger(choice) }
       expect screen.contains("After {model.answers.size} rounds")
     }
     else => {
       expect screen.contains("Round {model.answers.size + 1} · you may lie {times} in all")
       expect model.drawers.flat_map(words => words).sorted() == model.names
-      expect player.drawers()
+      expect guest.drawers()
         == model.drawers.map(names => names.filter(name => name.contains(model.query)))
       expect screen.contains("1-4 open a drawer") == model.digit_answers()
       expect screen.contains("Enter, then 1-4 open  0-9 search") != model.digit_answers()
@@ -348,14 +348,14 @@ fn begin_evening(count: DrinkCount, seed: Int) -> (Guest, Model) {
 }
 
 fn play_evening(count: DrinkCount, moves: [Move], seed: Int) {
-  var (player, model) = begin_evening(count, seed)
-  play(moves, edit player, edit model)
+  var (guest, model) = begin_evening(count, seed)
+  play(moves, edit guest, edit model)
 }
 
-fn play(moves: [Move], edit player: Guest, edit model: Model) {
+fn play(moves: [Move], edit guest: Guest, edit model: Model) {
   for move in moves {
-    make(move, edit player, edit model)
-    expect_agreement(player, model)
+    make(move, edit guest, edit model)
+    expect_agreement(guest, model)
   }
 }
 
@@ -392,18 +392,18 @@ test "so does one in which she argues with each ending" (
   arguments: [Argument; 3],
   seed: Int,
 ) {
-  var (player, model) = begin_evening(count, seed)
-  play(if is_harder { [:tab, :enter] } else { [:enter] }, edit player, edit model)
+  var (guest, model) = begin_evening(count, seed)
+  play(if is_harder { [:tab, :enter] } else { [:enter] }, edit guest, edit model)
   for argument in arguments {
-    play(argument.answers.map(drawer => Move.answer(drawer)), edit player, edit model)
+    play(argument.answers.map(drawer => Move.answer(drawer)), edit guest, edit model)
     if model.possible().size == 1 {
-      play(List.filled(1 + Int(argument.reads_ledger), Move.enter), edit player, edit model)
+      play(List.filled(1 + Int(argument.reads_ledger), Move.enter), edit guest, edit model)
     }
 
     pick = List.filled(argument.shown, Move.arrow(true)) + [Move.enter, Move.escape]
-    play([Move.show_mine] + pick + argument.strays_in_list, edit player, edit model)
-    while model.showing is not none { play([:escape], edit player, edit model) }
-    play([Move.tab, Move.back, Move.tab] + argument.strays_after_tab, edit player, edit model)
+    play([Move.show_mine] + pick + argument.strays_in_list, edit guest, edit model)
+    while model.showing is not none { play([:escape], edit guest, edit model) }
+    play([Move.tab, Move.back, Move.tab] + argument.strays_after_tab, edit guest, edit model)
   }
 }
 
@@ -413,23 +413,23 @@ test "a search may be longer than the screen" {
 
 test "the answer that stumped it can be taken back" (seed: Int) {
   var model = Model { names: ["ale", "cider"] }
-  var player = Guest.new(Catalog.from_list("ale\ncider"), seed)
-  make(:enter, edit player, edit model)
-  while player.drawers().find_where(words => words.is_empty()) is some(empty) {
-    make(:answer(Drawer.all[empty]), edit player, edit model)
+  var guest = Guest.new(Catalog.from_list("ale\ncider"), seed)
+  make(:enter, edit guest, edit model)
+  while guest.drawers().find_where(words => words.is_empty()) is some(empty) {
+    make(:answer(Drawer.all[empty]), edit guest, edit model)
   }
 
-  expect player.screen.contains("No card fits")
-  make(:back, edit player, edit model)
-  expect_agreement(player, model)
-  expect player.screen.contains("Round 2 ·")
+  expect guest.screen.contains("No card fits")
+  make(:back, edit guest, edit model)
+  expect_agreement(guest, model)
+  expect guest.screen.contains("Round 2 ·")
 }
 
 test "the drawers differ from one game to the next" {
-  var player = Guest.new(Catalog.from_list(drinks.join("\n"))), seen = Set<List<List<Text>>>()
+  var guest = Guest.new(Catalog.from_list(drinks.join("\n"))), seen = Set<List<List<Text>>>()
   for _ in 0..3 {
-    player.press("\x0e\r")
-    _ = seen.add(player.drawers())
+    guest.press("{ctrl_n}\r")
+    _ = seen.add(guest.drawers())
   }
 
   expect seen.size == 3

@@ -19,7 +19,7 @@ fn words_of(catalog: Catalog, items: [Size]) -> List<Text> {
 
 // Scrolls through the catalog and then the first round's drawers, down and back up.
 fn expect_all_within_reach(catalog: Catalog, window: Window, forward: Str, back: Str) {
-  var guest = Guest.new(catalog, size: (window.columns, window.rows))
+  var guest = Guest.new(catalog, size: window.size())
   everything = words_of(catalog, catalog.all_items())
   expect guest.rummage(forward) == [everything]
 
@@ -104,7 +104,7 @@ test "a page is just as long when names wrap or are shortened" {
 
 fn expect_pages_match_arrows(lengths: [WordCount], window: Window, seed: Int, keys: Str) {
   catalog = distinct_words(120, lengths)
-  size: (Int, Int) = (window.columns, window.rows)
+  size = window.size()
   var paged = Guest.new(catalog, seed, size), stepped = Guest.new(catalog, seed, size)
   paged.press(keys)
   stepped.press(keys)

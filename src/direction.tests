@@ -17,9 +17,8 @@ test "right-to-left names are laid out and scrolled just like any others" (
 ) {
   names = List.filled_by(each(3, 40), at => "א{at}{" בגאב".repeat(lengths[at % 3] - 1)}")
   list = names.join("\n")
-  size: (Int, Int) = (window.columns, window.rows)
-  var hebrew = Guest.new(Catalog.from_list(list), seed, size)
-  var greek = Guest.new(Catalog.from_list(in_greek(list)), seed, size)
+  var hebrew = Guest.new(Catalog.from_list(list), seed, window.size())
+  var greek = Guest.new(Catalog.from_list(in_greek(list)), seed, window.size())
   scrolling = [down, page_down, page_down, up, page_up]
   for keys in ["", "\r", "\r1\r1", "\r1", "\r1", "\r1", "\r1", right] {
     for key in [keys][..] + scrolling {
@@ -35,8 +34,7 @@ test "right-to-left names are laid out and scrolled just like any others" (
 
 test "a right-to-left name can be read whole on its card" (window: Window) {
   words = List.filled_by(200, at => "א{at + 500}")
-  size: (Int, Int) = (window.columns, window.rows)
-  var guest = Guest.new(Catalog.from_list("{words.join(" ")}\nTea"), size: size), seen = ""
+  var guest = Guest.new(Catalog.from_list("{words.join(" ")}\nTea"), size: window.size()), seen = ""
   guest.press("\r")
   while guest.screen.contains("Open the drawer") {
     guest.press("א")

@@ -11,15 +11,15 @@ type RoundIndex = Int where 0 <= it < 8
 type Shift = Int where 1 <= it <= 3
 
 // Plays at the harder setting, as far as "I have it." She looks for `word` by searching.
-fn play(edit player: Guest, word: Str, lies: [Lie]) -> List<Memory> {
+fn play(edit guest: Guest, word: Str, lies: [Lie]) -> List<Memory> {
   var memories = List<Memory>()
-  player.press("\t\r")
-  while player.screen.contains("Open the drawer") {
-    player.press("/{word}\r")
-    holder = 1 + (player.rummage(down).find_where(words => words.has(word)) else panic("it's lost"))
+  guest.press("\t\r")
+  while guest.screen.contains("Open the drawer") {
+    guest.press("/{word}\r")
+    holder = 1 + (guest.rummage(down).find_where(words => words.has(word)) else panic("it's lost"))
     shift = lies.first_where(lie => lie.round == memories.size)?.shift else 0
     opened = (holder - 1 + shift) % 4 + 1
-    player.press("{opened}")
+    guest.press("{opened}")
     memories.push(Memory { holder, opened })
   }
 
@@ -49,80 +49,80 @@ fn true_verdict(memories: [Memory]) -> Text {
 fn prose(screen: Str) -> Text { screen.replace("┃", " ").words().list().join(" ") }
 
 // Scrolls until the screen stops, and returns those of `phrases` that never came into view.
-fn never_seen(edit player: Guest, key: Str, phrases: [Text]) -> List<Text> {
+fn never_seen(edit guest: Guest, key: Str, phrases: [Text]) -> List<Text> {
   var screens = List<Text>()
-  player.scroll(key, seen => screens.push(prose(seen.screen)))
+  guest.scroll(key, seen => screens.push(prose(seen.screen)))
   phrases.filter(phrase => not screens.any(screen => screen.contains(phrase)))
 }
 
 test "the ledger is just as the guest remembers it" (pick: u8, lies: [Lie; 2], seed: Int) {
-  var player = Guest.new(creatures(), seed)
-  name = copy player.app.catalog.entries[pick % 100].name
-  memories = play(edit player, name, lies[..each(0..=2)])
-  player.press("\r\r")
-  ledger = player.screen.lines().filter(line => line.contains("You opened"))
+  var guest = Guest.new(creatures(), seed)
+  name = copy guest.app.catalog.entries[pick % 100].name
+  memories = play(edit guest, name, lies[..each(0..=2)])
+  guest.press("\r\r")
+  ledger = guest.screen.lines().filter(line => line.contains("You opened"))
   expect ledger.map(line => prose(line)) == true_ledger(memories)
-  expect player.screen.contains(true_verdict(memories))
-  expect player.screen.contains("After {memories.size} rounds")
+  expect guest.screen.contains(true_verdict(memories))
+  expect guest.screen.contains("After {memories.size} rounds")
 }
 
 test "only an accusation is red" {
   lies = [Lie { round: 0, shift: 1 }, Lie { round: 2, shift: 3 }]
-  var player = Guest.new(creatures())
-  memories = play(edit player, "Otter", lies[..each(0..=2)])
-  player.press("\r\r")
+  var guest = Guest.new(creatures())
+  memories = play(edit guest, "Otter", lies[..each(0..=2)])
+  guest.press("\r\r")
   has_lied = memories.any(memory => memory.opened != memory.holder)
-  expect (player.color_of(true_verdict(memories)) is :red) == has_lied
-  expect player.color_of("and there it was.") is not :red
-  if has_lied { expect player.color_of("A lie!") is :red }
+  expect (guest.color_of(true_verdict(memories)) is :red) == has_lied
+  expect guest.color_of("and there it was.") is not :red
+  if has_lied { expect guest.color_of("A lie!") is :red }
 }
 
 test "a lie that's off the screen can be reached by scrolling" {
-  var player = Guest.new(creatures(), size: (80, 16))
-  memories = play(edit player, "Otter", [Lie { round: 0, shift: 1 }, Lie { round: 5, shift: 2 }])
-  player.press("\r\r")
-  top = copy player.screen
+  var guest = Guest.new(creatures(), size: (80, 16))
+  memories = play(edit guest, "Otter", [Lie { round: 0, shift: 1 }, Lie { round: 5, shift: 2 }])
+  guest.press("\r\r")
+  top = copy guest.screen
   expect top.contains("Round 1 ") and not top.contains("Round 6 ")
 
   (forward, back) = each((down, up), (page_down, page_up))
-  expect never_seen(edit player, forward, true_ledger(memories)) == []
-  expect not player.screen.contains("Round 1 ") and player.screen.contains("rounds 1 and 6.")
-  expect never_seen(edit player, back, true_ledger(memories)) == [] and player.screen == top
+  expect never_seen(edit guest, forward, true_ledger(memories)) == []
+  expect not guest.screen.contains("Round 1 ") and guest.screen.contains("rounds 1 and 6.")
+  expect never_seen(edit guest, back, true_ledger(memories)) == [] and guest.screen == top
 }
 
 test "every round can be reached on any terminal" (window: Window, lies: [Lie; 2], seed: Int) {
-  var player = Guest.new(creatures(), seed, (window.columns, window.rows))
-  memories = play(edit player, "Otter", lies)
-  player.press("\r\r")
+  var guest = Guest.new(creatures(), seed, window.size())
+  memories = play(edit guest, "Otter", lies)
+  guest.press("\r\r")
   key = each(down, page_down)
-  expect never_seen(edit player, key, true_ledger(memories) + [true_verdict(memories)]) == []
+  expect never_seen(edit guest, key, true_ledger(memories) + [true_verdict(memories)]) == []
 }
 
 // She looks through every drawer in every round, lies twice, and reads the card and the ledger.
 fn expect_playable(columns: Int, rows: Int, seed: Int) {
-  var player = Guest.new(creatures(), seed, (columns, rows)), memories = List<Memory>()
-  names = player.app.catalog.entries.map(entry => entry.name)
-  expect player.rummage(page_down) == [names]
+  var guest = Guest.new(creatures(), seed, (columns, rows)), memories = List<Memory>()
+  names = guest.app.catalog.entries.map(entry => entry.name)
+  expect guest.rummage(page_down) == [names]
 
-  player.press("\t\r")
-  while player.screen.contains("Open the drawer") {
-    drawers = player.rummage(page_down)
+  guest.press("\t\r")
+  while guest.screen.contains("Open the drawer") {
+    drawers = guest.rummage(page_down)
     expect drawers.flat_map(words => words).sorted() == names
 
     // The count of matches mustn't push a drawer's number off its plate.
-    player.press("e")
-    expect player.plates().map(plate => Text(plate.cut(' ').0)) == ["1", "2", "3", "4"]
+    guest.press("e")
+    expect guest.plates().map(plate => Text(plate.cut(' ').0)) == ["1", "2", "3", "4"]
 
     holder = 1 + (drawers.find_where(words => words.has("Otter")) else panic("they're all there"))
     opened = if memories.size < 2 { holder % 4 + 1 } else { holder }
-    player.press("{opened}")
+    guest.press("{opened}")
     memories.push(Memory { holder, opened })
   }
 
-  player.press("\r")
-  expect never_seen(edit player, down, ["Otter"]) == []
-  player.press("\r")
-  expect never_seen(edit player, down, true_ledger(memories) + [true_verdict(memories)]) == []
+  guest.press("\r")
+  expect never_seen(edit guest, down, ["Otter"]) == []
+  guest.press("\r")
+  expect never_seen(edit guest, down, true_ledger(memories) + [true_verdict(memories)]) == []
 }
 
 fn says_too_small(columns: Int, rows: Int) -> Bool {
@@ -156,22 +156,22 @@ test "the card has the entry's place in the catalog, its name and its note" {
     (2, "Alpaca", "Hums when it is thinking."),
     (100, "Zebra", "Scans as a tin of peaches."),
   )
-  var player = Guest.new(creatures())
-  _ = play(edit player, name, [])
+  var guest = Guest.new(creatures())
+  _ = play(edit guest, name, [])
 
   // It's drawn alone, and then again above the ledger.
   for _ in 0..2 {
-    player.press("\r")
-    expect ["╭ No. {number} ─", " {name} ", note].all(text => player.screen.contains(text))
+    guest.press("\r")
+    expect ["╭ No. {number} ─", " {name} ", note].all(text => guest.screen.contains(text))
   }
 }
 
 test "a host's entries are numbered as they're shown, and not as they were listed" {
   (number, name) = each((1, "Cider"), (2, "Cocoa"), (3, "Tea"))
-  var player = Guest.new(Catalog.from_list("Tea\n\nCider\ntea\nCocoa"))
-  _ = play(edit player, name, [])
-  player.press("\r")
-  expect player.screen.contains("╭ No. {number} ─") and player.screen.contains(" {name} ")
+  var guest = Guest.new(Catalog.from_list("Tea\n\nCider\ntea\nCocoa"))
+  _ = play(edit guest, name, [])
+  guest.press("\r")
+  expect guest.screen.contains("╭ No. {number} ─") and guest.screen.contains(" {name} ")
 }
 
 // Two entries that differ only in their last word.
@@ -182,23 +182,23 @@ fn long_twins(start: [Text]) -> Catalog {
 test "a long name can be read to its end, and leaves room for the ledger" {
   (word_count, size) = each((20, (80, 14)), (20, (40, 16)), (150, (80, 24)), (150, (40, 16)))
   start = List.filled_by(word_count, at => "word{at}x")
-  var player = Guest.new(long_twins(start), size: size)
-  memories = play(edit player, "Morning", [Lie { round: 1, shift: 1 }])
-  player.press("\r")
+  var guest = Guest.new(long_twins(start), size: size)
+  memories = play(edit guest, "Morning", [Lie { round: 1, shift: 1 }])
+  guest.press("\r")
   (forward, back) = each((down, up), (page_down, page_up))
-  expect never_seen(edit player, forward, start + ["Morning"]) == []
-  expect never_seen(edit player, back, start + ["Morning"]) == []
-  player.press("\r")
-  expect never_seen(edit player, down, true_ledger(memories) + [true_verdict(memories)]) == []
+  expect never_seen(edit guest, forward, start + ["Morning"]) == []
+  expect never_seen(edit guest, back, start + ["Morning"]) == []
+  guest.press("\r")
+  expect never_seen(edit guest, down, true_ledger(memories) + [true_verdict(memories)]) == []
 }
 
 test "a page of a tall card is more than a row" {
-  var player = Guest.new(long_twins(List.filled_by(150, at => "word{at}x")))
-  _ = play(edit player, "Morning", [])
-  player.press("\r")
-  expect not player.screen.contains("Morning")
-  player.press(page_down)
-  expect player.screen.contains("Morning")
+  var guest = Guest.new(long_twins(List.filled_by(150, at => "word{at}x")))
+  _ = play(edit guest, "Morning", [])
+  guest.press("\r")
+  expect not guest.screen.contains("Morning")
+  guest.press(page_down)
+  expect guest.screen.contains("Morning")
 }
 
 // Returns how each line ends, for this item. She opens the second entry's drawer twice, denies it,
@@ -244,56 +244,55 @@ test "a long name is cut short in a denial, and the rest of the line is kept" {
 }
 
 // Opens a drawer that doesn't hold `word`.
-fn lie_about(edit player: Guest, word: Str) -> Memory {
-  player.press("/{word}\r")
-  holder = 1 + (player.rummage(down).find_where(words => words.has(word)) else panic("it's lost"))
-  player.press("{holder % 4 + 1}")
+fn lie_about(edit guest: Guest, word: Str) -> Memory {
+  guest.press("/{word}\r")
+  holder = 1 + (guest.rummage(down).find_where(words => words.has(word)) else panic("it's lost"))
+  guest.press("{holder % 4 + 1}")
   Memory { holder, opened: holder % 4 + 1 }
 }
 
 // She lies in every round and denies every card, which makes for the longest summary. Then she
 // shows her own.
 fn expect_room_to_argue(take catalog: Catalog, choice: Str, size: (Int, Int), seed: Int) {
-  var player = Guest.new(catalog, seed, size), memories = List<Memory>(), denials = List<Text>()
-  player.press("\t\r")
+  var guest = Guest.new(catalog, seed, size), memories = List<Memory>(), denials = List<Text>()
+  guest.press("\t\r")
   for times in ["twice", "three times", "four times"] {
-    while player.screen.contains("Open the drawer") {
+    while guest.screen.contains("Open the drawer") {
       heading = "Round {memories.size + 1} · you may lie {times} in all"
-      expect times == "twice" or prose(player.screen).contains(heading)
-      memories.push(lie_about(edit player, choice))
+      expect times == "twice" or prose(guest.screen).contains(heading)
+      memories.push(lie_about(edit guest, choice))
     }
 
-    has_card = player.screen.contains("I have it.")
+    has_card = guest.screen.contains("I have it.")
     if has_card {
-      player.press("\r")
-      card = player.card()
-      player.press("\r")
-      expect player.card() == card
-        and never_seen(edit player, down, ["Round {memories.size} ["]) == []
+      guest.press("\r")
+      card = guest.card()
+      guest.press("\r")
+      expect guest.card() == card
+        and never_seen(edit guest, down, ["Round {memories.size} ["]) == []
       if times != "four times" { denials.push("You denied {card}, and rightly.") }
     } else {
-      expect prose(player.screen).contains("you lied more than {times}.")
+      expect prose(guest.screen).contains("you lied more than {times}.")
     }
 
-    expect prose(player.screen).contains("→ show mine")
-      and prose(player.screen).ends_with("^Q quit")
-    expect player.screen.contains("Tab") == (times != "four times")
-    player.press("\t")
+    expect prose(guest.screen).contains("→ show mine") and prose(guest.screen).ends_with("^Q quit")
+    expect guest.screen.contains("Tab") == (times != "four times")
+    guest.press("\t")
   }
 
-  player.press("{right}{choice}")
-  expect player.marked() == choice and prose(player.screen).ends_with("^Q quit")
-  player.press("\r")
-  expect player.screen.contains("So you say it was") and player.card() == choice
-  expect player.screen.contains("You lied in rounds 1,")
+  guest.press("{right}{choice}")
+  expect guest.marked() == choice and prose(guest.screen).ends_with("^Q quit")
+  guest.press("\r")
+  expect guest.screen.contains("So you say it was") and guest.card() == choice
+  expect guest.screen.contains("You lied in rounds 1,")
 
   var lines = true_ledger(memories)
   lines[4] = lines[4].replace("A lie!", "One too many!")
-  expect never_seen(edit player, down, lines + denials) == []
+  expect never_seen(edit guest, down, lines + denials) == []
 
   // A summary that's taller than its place is read a row at a time.
   var words = Set<Text>()
-  player.scroll(up, seen => words.extend(prose(seen.screen).words().map(word => Text(word))))
+  guest.scroll(up, seen => words.extend(prose(seen.screen).words().map(word => Text(word))))
   for number in 1..memories.size - 1 { expect words.has("{number},") }
 }
 
@@ -310,12 +309,12 @@ test "the smallest terminals have room for the long games of a long list" {
 test "when no card fits, any terminal that's accepted has room to say so and to offer the keys" {
   size = (each(24, 39, 40, 79, 80), each(11..=24))
   if says_too_small(size.0, size.1) { return }
-  var player = Guest.new(coffee_and_tea(), size: size)
-  player.press("\t\r")
-  player.open_all(["", "", ""])
-  player.press("\t")
-  player.open_all([""])
-  expect prose(player.screen).ends_with(
+  var guest = Guest.new(coffee_and_tea(), size: size)
+  guest.press("\t\r")
+  guest.open_all(["", "", ""])
+  guest.press("\t")
+  guest.open_all([""])
+  expect prose(guest.screen).ends_with(
     "No card fits your answers. Whatever you chose, you lied more than three times. "
       + "Enter play again Tab try again → show mine ← back ^Q quit"
   )

@@ -11,12 +11,19 @@ pub const left = "\x1b[D"
 pub const right = "\x1b[C"
 pub const page_up = "\x1b[5~"
 pub const page_down = "\x1b[6~"
+pub const escape = "\x1b"
+pub const backspace = "\x7f"
 pub const ctrl_h = "\x08"
+pub const ctrl_n = "\x0e"
+
+pub fn paste(text: Str) -> Text { "\x1b[200~{text}\x1b[201~" }
 
 // The terminals on which everything has to be within reach.
 pub data Window { columns: Columns, rows: Rows }
 pub type Columns = Int where 40 <= it <= 130
 pub type Rows = Int where 16 <= it <= 40
+
+pub fn Window.size(self) -> (Int, Int) { (@columns, @rows) }
 
 pub fn numbers(count: Int) -> Catalog {
   Catalog.from_list(List.filled_by(count, at => "{at + 1}").join("\n"))
@@ -42,6 +49,11 @@ pub fn Guest.new(take catalog: Catalog, seed: Int = 0, size: (Int, Int) = (80, 2
 pub fn Guest.press(edit self, keys: Str) {
   @session.send_keys(keys, uses_alt: false)
   @screen = @frame().text()
+}
+
+pub fn Guest.resize(edit self, size: (Int, Int)) {
+  @session.resize(size)
+  @press("")
 }
 
 fn Guest.frame(edit self) -> tui.Frame {

@@ -4,7 +4,7 @@ import system { FakeDisk, FakeEnv, FakeLog, FakeStdin, FakeStdout }
 import unicode
 import unix { FakeTerminal }
 import extra/tui
-import ./guest { Window, down, page_down, right }
+import ./guest { Window, down, escape, page_down, right }
 import ./reordering { Direction, reordered, rows_drawn }
 
 with Env = FakeEnv.new(),
@@ -84,7 +84,7 @@ test "a wrong command line is refused" {
 
 test "a key that comes straight after Esc isn't lost" {
   run_as_written()
-  Stdin.after(1s, "\rotter\x1b1")
+  Stdin.after(1s, "\rotter{escape}1")
   Stdin.after(2s, "\x11")
   expect main() == 0 and last_screen().contains("Round 2 ·")
 }
@@ -140,12 +140,12 @@ fn rows_of_an_evening(names: [Text], window: Window) -> Set<Text> {
   run_as_written()
   Env.arguments = ["list.txt"]
   Fs.files["list.txt"] = copy names.join("\n").bytes
-  (Terminal.columns, Terminal.rows) = (window.columns, window.rows)
+  (Terminal.columns, Terminal.rows) = window.size()
 
   // The → is for a game in which no card fits, since Enter would leave that.
   game = "1".repeat(12)
-  to_ending = [right, "\r", "\x1b", "\x1b"]
-  keys = [page_down, names[0][..], "\x1b", "\r", page_down, game[..]][..]
+  to_ending = [right, "\r", escape, escape]
+  keys = [page_down, names[0][..], escape, "\r", page_down, game[..]][..]
     + to_ending
     + ["\t", game[..]]
     + to_ending

@@ -2,10 +2,9 @@
 import ./catalog { Catalog }
 import ./creatures { creatures }
 import ./guest {
-  Guest, Window, coffee_and_tea, down, flag, left, numbers, page_down, page_up, right, up,
+  Guest, Window, backspace, coffee_and_tea, down, escape, flag, left, numbers, page_down, page_up,
+  paste, right, up,
 }
-
-const escape = "\x1b"
 
 // Plays until a card is drawn or none fits, whatever the screen has room for.
 fn at_ending(take catalog: Catalog, seed: Int = 0, size: (Int, Int) = (80, 24)) -> Guest {
@@ -71,7 +70,7 @@ test "the mark follows her search" (seed: Int) {
   card = copy guest.screen
   guest.press("{right}moth")
   expect guest.drawers() == [["Mammoth", "Moth"]] and guest.marked() == "Moth"
-  guest.press("\x7f")
+  guest.press(backspace)
   expect guest.marked() == "Mammoth"
   guest.press("zz")
   expect not guest.hints().contains("Enter")
@@ -116,7 +115,7 @@ test "each of the Six Nations' flags is a card, and pasting one marks it" {
   flags: List<Text> = [flag("gbeng"), flag("gbsct"), flag("gbwls"), "🇮🇪", "🇫🇷", "🇮🇹"]
   count = each(6, 3)
   var guest = at_ending(Catalog.from_list(flags[..count].join("\n")))
-  guest.press("{right}\x1b[200~{flag("gbwls")}\x1b[201~")
+  guest.press("{right}{paste(flag("gbwls"))}")
   expect guest.screen.contains("{count} cards") and guest.marked() == flag("gbwls")
   expect guest.plates() == ["Catalog · 1 match"]
 }
@@ -147,7 +146,7 @@ test "the mark moves by an entry or a page, stops at the ends and stays in view"
   motions: List<Motion>,
   window: Window,
 ) {
-  var guest = at_ending(numbers(700), size: (window.columns, window.rows)), number = 1
+  var guest = at_ending(numbers(700), size: window.size()), number = 1
   guest.press(right)
   in_view = guest.drawers()[0].size
   for motion in motions {
@@ -177,7 +176,7 @@ test "the mark reaches every entry of a list that wraps, and a page skips none u
 ) {
   names = List.filled_by(20, entry => "e{entry}{" word".repeat(lengths[entry % 5] - 1)}")
   starts = List.filled_by(20, entry => "e{entry}")
-  var guest = at_ending(Catalog.from_list(names.join("\n")), size: (window.columns, window.rows))
+  var guest = at_ending(Catalog.from_list(names.join("\n")), size: window.size())
   guest.press(right)
   for (key, expected) in [(down, starts), (up, starts.reversed())] {
     var marked = List<Text>()
@@ -192,18 +191,17 @@ test "the mark reaches every entry of a list that wraps, and a page skips none u
 }
 
 test "every creature can be marked and read whole, on any terminal" (window: Window) {
-  var guest = at_ending(creatures(), size: (window.columns, window.rows)), marked = List<Text>()
+  var guest = at_ending(creatures(), size: window.size()), marked = List<Text>()
   guest.press(right)
   guest.scroll(down, seen => marked.push(seen.marked()))
   expect marked == creatures().entries.map(entry => entry.name)
 }
 
 test "the mark stays in view when the terminal changes size" (before: Window, after: Window) {
-  var guest = at_ending(creatures(), size: (before.columns, before.rows))
+  var guest = at_ending(creatures(), size: before.size())
   guest.press("{right}{page_down}{page_down}{up}")
   name = guest.marked()
   expect name != "Aardvark"
-  guest.session.resize((after.columns, after.rows))
-  guest.press("")
+  guest.resize(after.size())
   expect guest.marked() == name
 }

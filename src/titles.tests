@@ -2,7 +2,7 @@
 import unicode
 import ./catalog { Catalog }
 import ./creatures { creatures }
-import ./guest { Guest, page_down, right }
+import ./guest { Guest, escape, page_down, right }
 
 const queen = "The African Queen"
 const orange = "A Clockwork Orange"
@@ -71,7 +71,7 @@ test "a search for what's left out brings up the whole title" (seed: Int) {
   guest.press("nest")
   expect all_of(lines_of(guest)) == [nest] and number_with(lines_of(guest), nest) == drawer
   expect guest.screen.contains("{drawer} · 1 match ")
-  guest.press("\x1b")
+  guest.press(escape)
   expect guest.screen == before
 }
 
@@ -107,8 +107,7 @@ test "a wider terminal shows more of a title, and a taller one all of it" (seed:
   wide = cells_of(guest, 27)
   expect all_of(wide) == creatures_and(45, [queen, orange, cut]).sorted()
 
-  guest.session.resize((80, 40))
-  guest.press("")
+  guest.resize((80, 40))
   expect lines_of(guest).map(lines => lines.sorted())
     == wide.map(cells => cells.map(cell => cell.replace(cut, nest)).sorted())
 }
@@ -204,7 +203,6 @@ test "a name that fits its drawer's column is whole, on a terminal of any width"
 test "a drawer that was scrolled shows all its names once it has room" {
   var guest = in_first_round(mixed_list(), size: (80, 16))
   guest.press(page_down)
-  guest.session.resize((80, 40))
-  guest.press("")
+  guest.resize((80, 40))
   expect all_of(lines_of(guest)) == mixed_list().sorted()
 }

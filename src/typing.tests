@@ -2,7 +2,9 @@
 import ./catalog { Catalog }
 import ./creatures { creatures }
 import ./drawers { Drawer }
-import ./guest { Guest, ctrl_h, down, left, numbers, page_down, page_up, up }
+import ./guest {
+  Guest, backspace, ctrl_h, ctrl_n, down, escape, left, numbers, page_down, page_up, paste, up,
+}
 
 fn films() -> Catalog {
   Catalog.from_list("1917\n300\nAlien\nApollo 13\nBrazil\nCasablanca\nDune\nHeat")
@@ -51,7 +53,7 @@ test "each round begins with digits being typed, even one that's brought back" {
   expect_round(guest, 2, "3")
   expect words_shown(guest) == ["13", "300", "Apollo"]
 
-  guest.press("\x1b{each("", "\r")}{left}")
+  guest.press("{escape}{each("", "\r")}{left}")
   expect_round(guest, 1, "")
   expect guest.drawers() == first_round
   guest.press("1")
@@ -63,7 +65,7 @@ test "after Enter, another character or Esc goes back to searching" {
   guest.press("\r91")
   expect_round(guest, 1, "91")
   expect words_shown(guest) == ["1917"]
-  guest.press("\r\x1b3")
+  guest.press("\r{escape}3")
   expect_round(guest, 1, "3")
 }
 
@@ -101,7 +103,7 @@ test "typing any entry's name leaves the game as it was" (names: [Name; 3], seed
     :first_round => ""
     :after_answer => "t\r1"
     :taken_back => "\r2\r{left}"
-    :new_game => "t\r\x0e\r"
+    :new_game => "t\r{ctrl_n}\r"
   }
 
   for entry in catalog.entries {
@@ -235,7 +237,7 @@ test "← does nothing during a search and isn't offered, and Ctrl-H corrects it
   guest.press(ctrl_h)
   expect_round(guest, 2, "ot")
 
-  guest.press("\x1b{left}")
+  guest.press("{escape}{left}")
   expect_round(guest, 1, "")
   expect guest.drawers() == first_round
 }
@@ -263,7 +265,7 @@ const editing_keys = [
 
 test "no key that she might edit a search with disturbs it, or the game" (name: Name, seed: Int) {
   var guest = in_first_round(if each(true, false) { films() } else { creatures() }, seed)
-  guest.press("\r1\x1b[200~a{name.text()}\x1b[201~{each("", "\r")}")
+  guest.press("\r1{paste("a{name.text()}")}{each("", "\r")}")
   before = copy guest.app
   for key in editing_keys {
     guest.press(key)
@@ -273,7 +275,7 @@ test "no key that she might edit a search with disturbs it, or the game" (name: 
 
 test "← takes back an answer once the search is empty, however that came about" {
   var guest = in_first_round(films())
-  guest.press("\r1{each("/", "3\x7f", "3\r\x7f", "/\r")}")
+  guest.press("\r1{each("/", "3{backspace}", "3\r{backspace}", "/\r")}")
   expect guest.screen.contains("← back")
   guest.press(left)
   expect_round(guest, 1, "")
@@ -281,13 +283,13 @@ test "← takes back an answer once the search is empty, however that came about
 
 type Keystroke = typed(Letter) | erase | enter | answer(Drawer) | escape | back
 
-fn Keystroke.bytes(self, backspace: Str) -> Text {
+fn Keystroke.bytes(self, erase_key: Str) -> Text {
   match self {
     :typed(letter) => letter.text()
-    :erase => backspace
+    :erase => erase_key
     :enter => "\r"
     :answer(drawer) => "\r{drawer.number}"
-    :escape => "\x1b"
+    :escape => escape
     :back => left
   }
 }
@@ -298,7 +300,7 @@ test "it makes no difference what a terminal sends for Backspace" (keys: List<Ke
   var one = Guest.new(catalog), other = Guest.new(catalog)
   opening: List<Keystroke> = [:typed(:nine), :erase, :enter, :enter, :erase]
   for key in opening + keys {
-    one.press(key.bytes("\x7f"))
+    one.press(key.bytes(backspace))
     other.press(key.bytes(ctrl_h))
     expect one.screen == other.screen
   }

@@ -1,6 +1,6 @@
 import ./catalog { Catalog }
 import ./creatures { creatures }
-import ./guest { Guest, down, left, numbers, page_down, right }
+import ./guest { Guest, backspace, ctrl_n, down, escape, left, numbers, page_down, paste, right }
 
 type RoundNumber = Int where 1 <= it <= 8
 
@@ -89,7 +89,7 @@ test "the allowance carries over to the next game" {
   var guest = Guest.new(Catalog.from_list("tea\ncoffee"))
   guest.press("{keys}\r")
   match each(WayOut.all) {
-    :give_up => guest.press("1\x0e")
+    :give_up => guest.press("1{ctrl_n}")
     :see_it_through => {
       _ = guest.answer_all("tea")
       guest.press("\r\r\r")
@@ -111,7 +111,7 @@ test "the allowance carries over to the next game" {
 
 test "Ctrl-N gives up a game" {
   var guest = Guest.new(creatures())
-  guest.press("\r12\x0e\r")
+  guest.press("\r12{ctrl_n}\r")
   expect guest.screen.contains("Round 1 ·")
 }
 
@@ -137,10 +137,10 @@ test "long names aren't cut short" {
 
 test "typing searches the catalog, and Esc shows all of it again" {
   var guest = Guest.new(creatures())
-  guest.press(each("ot", "/OT", "otx\x7f", "\x1b[200~ot\n\x1b[201~"))
+  guest.press(each("ot", "/OT", "otx{backspace}", paste("ot\n")))
   expect guest.drawers() == [["Axolotl", "Mammoth", "Moth", "Otter", "Parrot", "Sloth"]]
   expect guest.screen.contains("6 matches")
-  guest.press("\x1b")
+  guest.press(escape)
   expect guest.drawers()[0].size == 100
 }
 
@@ -156,7 +156,7 @@ test "a search leaves an entry in its drawer, and opening that clears the search
 
 test "in a list with digits, they're typed until Enter" {
   var guest = Guest.new(numbers(601))
-  guest.press("\r/14\x7f\x7f432")
+  guest.press("\r/14{backspace}{backspace}432")
   expect guest.screen.contains("Round 1 ·") and guest.drawers().flat_map(words => words) == ["432"]
   guest.press("\r{guest.find("432")}")
   expect guest.screen.contains("Round 2 ·")
@@ -230,7 +230,7 @@ test "the last answer can be taken back until the card is drawn" {
   expect guest.screen.contains("You were thinking of")
 
   // Nor does it reach back into a game that has been left.
-  guest.press("\x0e{left}\r{left}")
+  guest.press("{ctrl_n}{left}\r{left}")
   expect guest.screen.contains("Round 1 ·")
 }
 
@@ -280,10 +280,10 @@ test "no keys break a screen of any size" (keys: List<Keystroke>, columns: u8, r
       :tab => "\t"
       :back => left
       :show_mine => right
-      :escape => "\x1b"
+      :escape => escape
       :scroll => page_down
-      :erase => "\x7f"
-      :restart => "\x0e"
+      :erase => backspace
+      :restart => ctrl_n
       :typed(char) => "{char}"
     })
   }
@@ -293,12 +293,10 @@ test "a terminal with no room for the drawers says so, and the game waits" {
   var guest = Guest.new(creatures())
   guest.press("\r")
   first_round = copy guest.screen
-  guest.session.resize((80, 10))
-  guest.press("")
+  guest.resize((80, 10))
   expect guest.screen.contains("Too small")
 
   guest.press("1")
-  guest.session.resize((80, 24))
-  guest.press("")
+  guest.resize((80, 24))
   expect guest.screen == first_round
 }
