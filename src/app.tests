@@ -415,8 +415,8 @@ test "the answer that stumped it can be taken back" (seed: Int) {
   var model = Model { names: ["ale", "cider"] }
   var guest = Guest.new(Catalog.from_list("ale\ncider"), seed)
   make(:enter, edit guest, edit model)
-  while guest.drawers().find_where(words => words.is_empty()) is some(empty) {
-    make(:answer(Drawer.all[empty]), edit guest, edit model)
+  while guest.empty_drawer() is some(empty) {
+    make(:answer(Drawer.all[empty - 1]), edit guest, edit model)
   }
 
   expect guest.screen.contains("No card fits")

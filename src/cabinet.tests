@@ -63,22 +63,19 @@ test "so can the entries of any list, on any terminal" (
 // The two begin alike, so they can be told apart only if neither loses its last letter.
 test "a name is whole whether it just fits its drawer or just doesn't" {
   letters = "m".repeat(each(28..40))
-  var guest = Guest.new(Catalog.from_list("{letters}X\n{letters}Y"))
-  guest.press("\r")
+  var guest = Guest.in_first_round(Catalog.from_list("{letters}X\n{letters}Y"))
   shown = guest.drawers().map(words => words.join("")).filter(name => not name.is_empty())
   expect shown.sorted() == ["{letters}X", "{letters}Y"]
 }
 
 test "a bullet shows where each wrapped name begins" {
-  var guest = Guest.new(distinct_words(8, [9]))
-  guest.press("\r")
+  var guest = Guest.in_first_round(distinct_words(8, [9]))
   expect guest.screen.count("•") == 8
   for entry in 0..8 { expect guest.screen.contains("• e{entry}w0 ") }
 }
 
 test "an arrow moves all the drawers by a row, and a page by all but one of their rows" {
-  var guest = Guest.new(distinct_words(600, [1]), size: (80, 23))
-  guest.press("\r")
+  var guest = Guest.in_first_round(distinct_words(600, [1]), size: (80, 23))
   top = guest.drawers()
   (rows, columns) = (7, 5)
   expect top.all(names => names.size == rows * columns)
@@ -137,8 +134,7 @@ test "a page may end partway through an entry" {
 
 test "names in wide letters all fit, and line up" {
   names = List.filled_by(40, at => "x{"茶".repeat(at % 4)}{at}")
-  var guest = Guest.new(Catalog.from_list(names.join("\n")))
-  guest.press("\r")
+  var guest = Guest.in_first_round(Catalog.from_list(names.join("\n")))
   expect guest.rummage(down).flat_map(words => words).sorted() == names.sorted()
 
   // Each of the four drawers has two columns, and they're stacked in pairs.

@@ -34,8 +34,8 @@ test "right-to-left names are laid out and scrolled just like any others" (
 
 test "a right-to-left name can be read whole on its card" (window: Window) {
   words = List.filled_by(200, at => "א{at + 500}")
-  var guest = Guest.new(Catalog.from_list("{words.join(" ")}\nTea"), size: window.size()), seen = ""
-  guest.press("\r")
+  var guest = Guest.in_first_round(Catalog.from_list("{words.join(" ")}\nTea"), size: window.size())
+  var seen = ""
   while guest.screen.contains("Open the drawer") {
     guest.press("א")
     hers = guest.plates().find_where(plate => plate.contains("1 match")) else panic("it's listed")

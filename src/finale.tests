@@ -1,6 +1,8 @@
 import random
 import ./creatures { creatures }
-import ./guest { Guest, Window, coffee_and_tea, down, numbers, page_down, page_up, right, up }
+import ./guest {
+  Guest, Window, coffee_and_tea, down, fewest_rows, numbers, page_down, page_up, right, up,
+}
 
 // What a guest remembers of a round: the drawer that she saw her choice in, and the one she opened.
 data Memory { holder: Int, opened: Int }
@@ -45,13 +47,10 @@ fn true_verdict(memories: [Memory]) -> Text {
   "You lied in round{if lies.size > 1 { "s" } else { "" }} {lies.map(lie => "{lie}").join(" and ")}."
 }
 
-// The screen's words in one line, so that it doesn't matter where they wrap.
-fn prose(screen: Str) -> Text { screen.replace("┃", " ").words().list().join(" ") }
-
 // Scrolls until the screen stops, and returns those of `phrases` that never came into view.
 fn never_seen(edit guest: Guest, key: Str, phrases: [Text]) -> List<Text> {
   var screens = List<Text>()
-  guest.scroll(key, seen => screens.push(prose(seen.screen)))
+  guest.scroll(key, seen => screens.push(seen.prose()))
   phrases.filter(phrase => not screens.any(screen => screen.contains(phrase)))
 }
 
@@ -61,7 +60,7 @@ test "the ledger is just as the guest remembers it" (pick: u8, lies: [Lie; 2], s
   memories = play(edit guest, name, lies[..each(0..=2)])
   guest.press("\r\r")
   ledger = guest.screen.lines().filter(line => line.contains("You opened"))
-  expect ledger.map(line => prose(line)) == true_ledger(memories)
+  expect ledger.map(line => line.words().list().join(" ")) == true_ledger(memories)
   expect guest.screen.contains(true_verdict(memories))
   expect guest.screen.contains("After {memories.size} rounds")
 }
@@ -126,7 +125,7 @@ fn expect_playable(columns: Int, rows: Int, seed: Int) {
 }
 
 fn says_too_small(columns: Int, rows: Int) -> Bool {
-  prose(Guest.new(creatures(), size: (columns, rows)).screen).contains("Too small")
+  Guest.new(creatures(), size: (columns, rows)).prose().contains("Too small")
 }
 
 test "the smallest terminals that are promised are accepted" {
@@ -259,7 +258,7 @@ fn expect_room_to_argue(take catalog: Catalog, choice: Str, size: (Int, Int), se
   for times in ["twice", "three times", "four times"] {
     while guest.screen.contains("Open the drawer") {
       heading = "Round {memories.size + 1} · you may lie {times} in all"
-      expect times == "twice" or prose(guest.screen).contains(heading)
+      expect times == "twice" or guest.prose().contains(heading)
       memories.push(lie_about(edit guest, choice))
     }
 
@@ -272,16 +271,16 @@ fn expect_room_to_argue(take catalog: Catalog, choice: Str, size: (Int, Int), se
         and never_seen(edit guest, down, ["Round {memories.size} ["]) == []
       if times != "four times" { denials.push("You denied {card}, and rightly.") }
     } else {
-      expect prose(guest.screen).contains("you lied more than {times}.")
+      expect guest.prose().contains("you lied more than {times}.")
     }
 
-    expect prose(guest.screen).contains("→ show mine") and prose(guest.screen).ends_with("^Q quit")
+    expect guest.prose().contains("→ show mine") and guest.prose().ends_with("^Q quit")
     expect guest.screen.contains("Tab") == (times != "four times")
     guest.press("\t")
   }
 
   guest.press("{right}{choice}")
-  expect guest.marked() == choice and prose(guest.screen).ends_with("^Q quit")
+  expect guest.marked() == choice and guest.prose().ends_with("^Q quit")
   guest.press("\r")
   expect guest.screen.contains("So you say it was") and guest.card() == choice
   expect guest.screen.contains("You lied in rounds 1,")
@@ -292,14 +291,13 @@ fn expect_room_to_argue(take catalog: Catalog, choice: Str, size: (Int, Int), se
 
   // A summary that's taller than its place is read a row at a time.
   var words = Set<Text>()
-  guest.scroll(up, seen => words.extend(prose(seen.screen).words().map(word => Text(word))))
+  guest.scroll(up, seen => words.extend(seen.prose().words().map(word => Text(word))))
   for number in 1..memories.size - 1 { expect words.has("{number},") }
 }
 
 test "the shortest terminal of each width has room to deny cards and show her own" {
   columns = each(24, 25, 31, 39, 40, 42, 43, 55, 67, 68, 79, 80)
-  rows = if columns < 40 { 20 } else if columns < 80 { 14 } else { 11 }
-  expect_room_to_argue(creatures(), "Otter", (columns, rows), columns)
+  expect_room_to_argue(creatures(), "Otter", (columns, fewest_rows(columns)), columns)
 }
 
 test "the smallest terminals have room for the long games of a long list" {
@@ -314,7 +312,7 @@ test "when no card fits, any terminal that's accepted has room to say so and to 
   guest.open_all(["", "", ""])
   guest.press("\t")
   guest.open_all([""])
-  expect prose(guest.screen).ends_with(
+  expect guest.prose().ends_with(
     "No card fits your answers. Whatever you chose, you lied more than three times. "
       + "Enter play again Tab try again → show mine ← back ^Q quit"
   )

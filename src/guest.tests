@@ -25,6 +25,11 @@ pub type Rows = Int where 16 <= it <= 40
 
 pub fn Window.size(self) -> (Int, Int) { (@columns, @rows) }
 
+// The fewest rows that are promised to be enough for a terminal this wide.
+pub fn fewest_rows(columns: Int) -> Int {
+  if columns < 40 { 20 } else if columns < 80 { 14 } else { 11 }
+}
+
 pub fn numbers(count: Int) -> Catalog {
   Catalog.from_list(List.filled_by(count, at => "{at + 1}").join("\n"))
 }
@@ -43,6 +48,16 @@ pub type Guest { pub app: App, pub session: ui.Session, pub screen: Text = "" }
 pub fn Guest.new(take catalog: Catalog, seed: Int = 0, size: (Int, Int) = (80, 24)) -> Guest {
   var guest = Guest { app: App.new(catalog, seed), session: ui.Session.new(size) }
   guest.press("")
+  guest
+}
+
+pub fn Guest.in_first_round(
+  take catalog: Catalog,
+  seed: Int = 0,
+  size: (Int, Int) = (80, 24),
+) -> Guest {
+  var guest = Guest.new(catalog, seed, size)
+  guest.press("\r")
   guest
 }
 
@@ -65,8 +80,11 @@ pub fn Guest.color_of(edit self, text: Str) -> tui.Color {
   runs.first_where(run => run.text.contains(text))?.style.color else panic("it isn't shown")
 }
 
-// Returns the words that can be seen in each drawer, going by the borders.
-pub fn Guest.drawers(self) -> List<List<Text>> {
+// The screen's words in one line, so that it doesn't matter where they wrap.
+pub fn Guest.prose(self) -> Text { @screen.replace("┃", " ").words().list().join(" ") }
+
+// Returns each drawer's lines that have writing, without the edges, the margin or the scrollbar.
+pub fn Guest.drawer_lines(self) -> List<List<Text>> {
   var drawers = List<List<Text>>(), first_of_row = 0
   for line in @screen.lines() {
     if line.contains("╭") {
@@ -75,18 +93,29 @@ pub fn Guest.drawers(self) -> List<List<Text>> {
     }
 
     // Between the left and the right drawer there are two borders, with nothing between them.
-    for at, cell in line.split_text("│").list() {
+    for at, inside in line.split_text("│").list() {
       if at % 2 == 0 or first_of_row + at / 2 >= drawers.size { continue }
-      for word in cell.trim_suffix("┃").words() {  // A scrollbar may touch the last word.
-        if word.bytes[0].is_letter() or word.bytes[0].is_digit() {
-          drawers[first_of_row + at / 2].push(word)
-        }
-      }
+      writing = inside.trim_prefix(" ").trim_suffix("┃").trim_end()
+      if not writing.is_empty() { drawers[first_of_row + at / 2].push(writing) }
     }
   }
 
   drawers
 }
+
+// Returns the words that can be seen in each drawer. A bullet or a mark isn't one.
+pub fn Guest.drawers(self) -> List<List<Text>> {
+  @drawer_lines().map(lines => {
+    words = lines.flat_map(line => line.words().map(word => Text(word)))
+    words.filter(word => word.bytes[0].is_letter() or word.bytes[0].is_digit())
+  })
+}
+
+// Returns the words of all the drawers together, sorted.
+pub fn Guest.words_shown(self) -> List<Text> { @drawers().flat_map(words => words).sorted() }
+
+// Returns the number of the first drawer that shows nothing.
+pub fn Guest.empty_drawer(self) -> Int? { 1 + try @drawers().find_where(words => words.is_empty()) }
 
 // Returns what's written on each drawer's plate, in the same order.
 pub fn Guest.plates(self) -> List<Text> {
@@ -144,8 +173,8 @@ pub fn Guest.answer_all(edit self, name: Str, lie_in: [Int] = [], played: Int = 
 // Opens the drawer that holds each of these in turn, or an empty one for "".
 pub fn Guest.open_all(edit self, names: [Str]) {
   for name in names {
-    empty = @drawers().find_where(words => words.is_empty())
-    @press("{if name.is_empty() { 1 + (empty else panic("none is empty")) } else { @find(name) }}")
+    drawer = if name.is_empty() { @empty_drawer() else panic("none is empty") } else { @find(name) }
+    @press("{drawer}")
   }
 }
 

@@ -3,15 +3,13 @@ import ./creatures { creatures }
 import ./guest { Guest, coffee_and_tea, left }
 
 fn after_opening(names: [Str]) -> Guest {
-  var guest = Guest.new(coffee_and_tea())
-  guest.press("\r")
+  var guest = Guest.in_first_round(coffee_and_tea())
   guest.open_all(names)
   guest
 }
 
 test "a guest who lied once too often is read at the second try" (seed: Int) {
-  var guest = Guest.new(creatures(), seed)
-  guest.press("\r")
+  var guest = Guest.in_first_round(creatures(), seed)
   rounds = guest.answer_all("Otter", [1, 2])
   if not guest.screen.contains("No card fits") {
     guest.press("\r")
@@ -20,8 +18,7 @@ test "a guest who lied once too often is read at the second try" (seed: Int) {
 
   guest.press("\t")
   expect guest.screen.contains("Round {rounds + 1} · you may lie twice in all")
-  expect guest.drawers().flat_map(words => words).sorted()
-    == creatures().entries.map(entry => entry.name)
+  expect guest.words_shown() == creatures().entries.map(entry => entry.name)
   _ = guest.answer_all("Otter", played: rounds)
   expect guest.screen.contains("I have it.")
   guest.press("\r\r")

@@ -8,16 +8,14 @@ import ./guest {
 
 // Plays until a card is drawn or none fits, whatever the screen has room for.
 fn at_ending(take catalog: Catalog, seed: Int = 0, size: (Int, Int) = (80, 24)) -> Guest {
-  var guest = Guest.new(catalog, seed, size)
-  guest.press("\r")
+  var guest = Guest.in_first_round(catalog, seed, size)
   while guest.screen.contains("Open the drawer") { guest.press("\r1") }
   if guest.screen.contains("I have it.") { guest.press("\r") }
   guest
 }
 
 test "the ledger for a card that she denied counts the denial" {
-  var guest = Guest.new(coffee_and_tea())
-  guest.press("\r")
+  var guest = Guest.in_first_round(coffee_and_tea())
   guest.open_all(["Tea", "Tea"])
   guest.press("\r\t")
   guest.open_all(["Coffee", "Coffee"])
@@ -63,8 +61,7 @@ test "she can show a card when none fits, and go back" {
 }
 
 test "the mark follows her search" (seed: Int) {
-  var guest = Guest.new(creatures(), seed)
-  guest.press("\r")
+  var guest = Guest.in_first_round(creatures(), seed)
   _ = guest.answer_all("Otter")
   guest.press("\r")
   card = copy guest.screen
@@ -83,8 +80,7 @@ test "the mark follows her search" (seed: Int) {
 }
 
 test "digits are searched for, and showing the drawn card doesn't deny it" {
-  var guest = Guest.new(numbers(1000))
-  guest.press("\r")
+  var guest = Guest.in_first_round(numbers(1000))
   while guest.screen.contains("Open the drawer") {
     guest.press("314\r")
     guest.press("{guest.find("314")}")

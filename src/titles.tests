@@ -15,31 +15,12 @@ fn creatures_and(count: Size, titles: [Str]) -> List<Text> {
 
 fn mixed_list() -> List<Text> { creatures_and(45, [queen, orange, nest]) }
 
-fn in_first_round(names: [Text], seed: Int = 0, size: (Int, Int) = (80, 24)) -> Guest {
-  var guest = Guest.new(Catalog.from_list(names.join("\n")), seed, size)
-  guest.press("\r")
-  guest
-}
-
-// Returns each drawer's lines that have writing, without the edges or the scrollbar.
-fn lines_of(guest: Guest) -> List<List<Text>> {
-  var drawers = List<List<Text>>()
-  for line in guest.screen.lines() {
-    if line.contains("╭") { drawers.grow_by(2, []) }
-    [_, left, _, right_side, _] = line.split_text("│").list() else continue
-    for side, inside in [left, right_side] {
-      writing = inside.trim_prefix(" ").trim_suffix("┃").trim_end()
-      if not writing.is_empty() { drawers[drawers.size - 2 + side].push(writing) }
-    }
-  }
-
-  drawers
-}
+fn listing(names: [Text]) -> Catalog { Catalog.from_list(names.join("\n")) }
 
 // Returns what each drawer shows in two columns of this width, row by row. It checks that they're
 // straight, with a gap between them.
 fn cells_of(guest: Guest, width: Int = 17) -> List<List<Text>> {
-  lines_of(guest).map(lines => lines.flat_map(line => {
+  guest.drawer_lines().map(lines => lines.flat_map(line => {
     left = unicode.truncate(line, width, "")
     var cells: List<Text> = [left.trim()]
     if line[left.size..].strip_prefix(" ") is some(rest) { cells.push(rest) }
@@ -57,19 +38,20 @@ fn number_with(drawers: [List<Text>], text: Str) -> Int {
 }
 
 test "long titles are shortened, so that the drawers have two columns" (seed: Int) {
-  guest = in_first_round(mixed_list(), seed)
+  guest = Guest.in_first_round(listing(mixed_list()), seed)
   expect all_of(cells_of(guest))
     == creatures_and(45, [queen, "A Clockwork Oran…", "One Flew Over th…"]).sorted()
-  expect lines_of(guest).all(lines => lines.size == 6) and not guest.screen.contains("┃")
+  expect guest.drawer_lines().all(lines => lines.size == 6) and not guest.screen.contains("┃")
   expect cells_of(guest).all(cells => cells.size == 12)
 }
 
 test "a search for what's left out brings up the whole title" (seed: Int) {
-  var guest = in_first_round(mixed_list(), seed)
+  var guest = Guest.in_first_round(listing(mixed_list()), seed)
   before = copy guest.screen
   drawer = number_with(cells_of(guest), "One Flew Over th…")
   guest.press("nest")
-  expect all_of(lines_of(guest)) == [nest] and number_with(lines_of(guest), nest) == drawer
+  expect all_of(guest.drawer_lines()) == [nest]
+    and number_with(guest.drawer_lines(), nest) == drawer
   expect guest.screen.contains("{drawer} · 1 match ")
   guest.press(escape)
   expect guest.screen == before
@@ -77,14 +59,14 @@ test "a search for what's left out brings up the whole title" (seed: Int) {
 
 test "any part of a title finds it, whole or shortened" (from: u8, size: u8) {
   start = from % nest.size
-  var guest = in_first_round(mixed_list())
+  var guest = Guest.in_first_round(listing(mixed_list()))
   drawer = number_with(cells_of(guest), "One Flew Over th…")
   guest.press(nest[start..].first_bytes(1 + Int(size)))
-  expect lines_of(guest)[drawer - 1].any(line => line.contains("One Flew Over th"))
+  expect guest.drawer_lines()[drawer - 1].any(line => line.contains("One Flew Over th"))
 }
 
 test "the opening screen, the card and the list that → opens have the whole title" (seed: Int) {
-  var guest = Guest.new(Catalog.from_list(mixed_list().join("\n")), seed), round = 1
+  var guest = Guest.new(listing(mixed_list()), seed), round = 1
   expect guest.rummage(page_down)[0].has("Nest")
   guest.press("\r")
   while guest.screen.contains("Round {round} ·") {
@@ -102,20 +84,21 @@ test "the opening screen, the card and the list that → opens have the whole ti
 }
 
 test "a wider terminal shows more of a title, and a taller one all of it" (seed: Int) {
-  var guest = in_first_round(mixed_list(), seed, (120, 24))
+  var guest = Guest.in_first_round(listing(mixed_list()), seed, (120, 24))
   cut = "One Flew Over the Cuckoo's…"
   wide = cells_of(guest, 27)
   expect all_of(wide) == creatures_and(45, [queen, orange, cut]).sorted()
 
   guest.resize((80, 40))
-  expect lines_of(guest).map(lines => lines.sorted())
+  expect guest.drawer_lines().map(lines => lines.sorted())
     == wide.map(cells => cells.map(cell => cell.replace(cut, nest)).sorted())
 }
 
 test "a narrow terminal has one column, and shortens nothing" {
-  var guest = in_first_round(mixed_list(), size: (each(60, 79), 24)), seen = Set<Text>()
+  var guest = Guest.in_first_round(listing(mixed_list()), size: (each(60, 79), 24))
+  var seen = Set<Text>()
   expect guest.screen.contains("┃")
-  guest.scroll(page_down, now => seen.extend(all_of(lines_of(now))))
+  guest.scroll(page_down, now => seen.extend(all_of(now.drawer_lines())))
   lines = seen.keys().map(line => Text(line.trim_prefix("• ")))
   expect creatures_and(45, [queen, orange]).all(name => lines.has(name))
   expect lines.any(line => line.ends_with("Nest")) and not lines.any(line => line.contains("…"))
@@ -123,7 +106,7 @@ test "a narrow terminal has one column, and shortens nothing" {
 
 test "a title in wide letters leaves the columns and the edges straight" (seed: Int) {
   names = creatures_and(44, [queen, orange, nest, "千と千尋の神隠しと不思議の町"])
-  guest = in_first_round(names, seed)
+  guest = Guest.in_first_round(listing(names), seed)
   expect all_of(cells_of(guest)).has("千と千尋の神隠し…")
   for line in guest.screen.lines().filter(line => line.starts_with("│")) {
     expect line.split_text("│").map(part => unicode.display_width(part)) == [0, 38, 0, 38, 0]
@@ -132,7 +115,7 @@ test "a title in wide letters leaves the columns and the edges straight" (seed: 
 
 test "two columns scroll if they have to" {
   names = List.filled_by(400, at => "{at + 1} is the number of this long title")
-  var guest = in_first_round(names), seen = Set<Text>()
+  var guest = Guest.in_first_round(listing(names)), seen = Set<Text>()
   expect cells_of(guest).map(cells => cells.size) == [14, 14, 16, 16] and guest.screen.contains("┃")
   guest.scroll(page_down, now => seen.extend(all_of(cells_of(now))))
   expect seen.keys().sorted() == names.map(name => "{name[..16]}…").sorted()
@@ -143,7 +126,7 @@ test "the titles of a series don't read the same" (seed: Int) {
     "Harry Potter and the {title}"
   })
 
-  guest = in_first_round(creatures_and(45, []) + series, seed)
+  guest = Guest.in_first_round(listing(creatures_and(45, []) + series), seed)
   expect all_of(cells_of(guest))
     == creatures_and(45, ["Harry Po… of Fire", "Harry Po… Secrets", "Harry Po… Azkaban"]).sorted()
 }
@@ -151,24 +134,24 @@ test "the titles of a series don't read the same" (seed: Int) {
 test "a shortened sequel doesn't pass for the original" (seed: Int) {
   originals: List<Str> = ["The Addams Family", "Independence Day"]
   sequels = ["The Addams Family 2", "Independence Day: Resurgence"]
-  guest = in_first_round(creatures_and(44, originals + sequels), seed)
+  guest = Guest.in_first_round(listing(creatures_and(44, originals + sequels)), seed)
   expect all_of(cells_of(guest))
     == creatures_and(44, originals + ["The Adda…Family 2", "Independ…surgence"]).sorted()
 }
 
 test "a sequel keeps its beginning if the original isn't listed" {
-  guest = in_first_round(creatures_and(47, ["The Addams Family 2"]))
+  guest = Guest.in_first_round(listing(creatures_and(47, ["The Addams Family 2"])))
   expect all_of(cells_of(guest)) == creatures_and(47, ["The Addams Famil…"]).sorted()
 }
 
 test "a title that can't be shortened wraps within its column" {
   episodes = ["1 Episode 1", "1 Episode 2", "2 Episode 1", "2 Episode 2"]
   titles = episodes.map(episode => "The Simpsons, Season {episode}")
-  guest = in_first_round(creatures_and(56, []) + titles, size: (80, 36))
+  guest = Guest.in_first_round(listing(creatures_and(56, []) + titles), size: (80, 36))
 
   // Each column is read from top to bottom.
   var columns = List<Text>()
-  for lines in lines_of(guest) {
+  for lines in guest.drawer_lines() {
     halves = lines.map(line => unicode.pad_end(line, 35).char_list())
     for from in [0, 18] {
       columns.push(
@@ -184,7 +167,7 @@ test "a title that can't be shortened wraps within its column" {
 test "a name that fits its drawer's column is whole, on a terminal of any width" (seed: Int) {
   columns = each(80, 81, 82, 83, 119, 120, 121, 200)
   titles = List.filled_by(14, at => "{Char(u8(65 + at))}{"m".repeat(15 + at)}")
-  guest = in_first_round(creatures_and(34, []) + titles, seed, (columns, 24))
+  guest = Guest.in_first_round(listing(creatures_and(34, []) + titles), seed, (columns, 24))
 
   // On a terminal of an odd width, two drawers are wider than the others.
   edges = guest.screen.lines().first_where(line => line.contains("│")) else panic("it has drawers")
@@ -201,8 +184,8 @@ test "a name that fits its drawer's column is whole, on a terminal of any width"
 }
 
 test "a drawer that was scrolled shows all its names once it has room" {
-  var guest = in_first_round(mixed_list(), size: (80, 16))
+  var guest = Guest.in_first_round(listing(mixed_list()), size: (80, 16))
   guest.press(page_down)
   guest.resize((80, 40))
-  expect all_of(lines_of(guest)) == mixed_list().sorted()
+  expect all_of(guest.drawer_lines()) == mixed_list().sorted()
 }

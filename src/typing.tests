@@ -3,27 +3,20 @@ import ./catalog { Catalog }
 import ./creatures { creatures }
 import ./drawers { Drawer }
 import ./guest {
-  Guest, backspace, ctrl_h, ctrl_n, down, escape, left, numbers, page_down, page_up, paste, up,
+  Guest, backspace, ctrl_h, ctrl_n, down, escape, fewest_rows, left, numbers, page_down, page_up,
+  paste, up,
 }
 
 fn films() -> Catalog {
   Catalog.from_list("1917\n300\nAlien\nApollo 13\nBrazil\nCasablanca\nDune\nHeat")
 }
 
-fn in_first_round(take catalog: Catalog, seed: Int = 0) -> Guest {
-  var guest = Guest.new(catalog, seed)
-  guest.press("\r")
-  guest
-}
-
 fn expect_round(guest: Guest, round: Int, query: Str) {
   expect guest.screen.contains("Round {round} ·") and guest.query() == query
 }
 
-fn words_shown(guest: Guest) -> List<Text> { guest.drawers().flat_map(words => words).sorted() }
-
 test "a number is found by typing it, and its drawer is opened after Enter" {
-  var guest = in_first_round(numbers(1000)), round = 1
+  var guest = Guest.in_first_round(numbers(1000)), round = 1
   while not guest.screen.contains("I have it.") {
     expect_round(guest, round, "")
     guest.press("314")
@@ -38,40 +31,40 @@ test "a number is found by typing it, and its drawer is opened after Enter" {
 }
 
 test "a search may begin with a drawer's number, with or without a slash" {
-  var guest = in_first_round(films())
+  var guest = Guest.in_first_round(films())
   guest.press(each("1917", "/1917"))
   expect_round(guest, 1, "1917")
-  expect words_shown(guest) == ["1917"]
+  expect guest.words_shown() == ["1917"]
 }
 
 test "each round begins with digits being typed, even one that's brought back" {
-  var guest = in_first_round(films())
+  var guest = Guest.in_first_round(films())
   first_round = guest.drawers()
   guest.press("\r2")
   expect_round(guest, 2, "")
   guest.press("3")
   expect_round(guest, 2, "3")
-  expect words_shown(guest) == ["13", "300", "Apollo"]
+  expect guest.words_shown() == ["13", "300", "Apollo"]
 
   guest.press("{escape}{each("", "\r")}{left}")
   expect_round(guest, 1, "")
   expect guest.drawers() == first_round
   guest.press("1")
-  expect words_shown(guest) == ["13", "1917", "Apollo"]
+  expect guest.words_shown() == ["13", "1917", "Apollo"]
 }
 
 test "after Enter, another character or Esc goes back to searching" {
-  var guest = in_first_round(films())
+  var guest = Guest.in_first_round(films())
   guest.press("\r91")
   expect_round(guest, 1, "91")
-  expect words_shown(guest) == ["1917"]
+  expect guest.words_shown() == ["1917"]
   guest.press("\r{escape}3")
   expect_round(guest, 1, "3")
 }
 
 test "a digit answers at once if no entry has a drawer's number" {
   (catalog, keys) = each((creatures(), "ot2"), (Catalog.from_list("Route 66\nArea 59\nTea"), "2"))
-  var guest = in_first_round(catalog)
+  var guest = Guest.in_first_round(catalog)
   guest.press(keys)
   expect_round(guest, 2, "")
 }
@@ -117,24 +110,24 @@ test "typing any entry's name leaves the game as it was" (names: [Name; 3], seed
 }
 
 test "a character that isn't drawn is typed like any other" {
-  var guest = in_first_round(Catalog.from_list("9\n/\u{202a}"))
+  var guest = Guest.in_first_round(Catalog.from_list("9\n/\u{202a}"))
   guest.press("/\u{202a}")
   expect_round(guest, 1, "")
   expect guest.app.search.query == "\u{202a}"
 }
 
 test "a digit of another script counts, since it's found by typing ours" {
-  var guest = in_first_round(Catalog.from_list("Tea\nApollo １３"))
+  var guest = Guest.in_first_round(Catalog.from_list("Tea\nApollo １３"))
   guest.press("13")
   expect_round(guest, 1, "13")
-  expect words_shown(guest) == ["Apollo"]
+  expect guest.words_shown() == ["Apollo"]
 }
 
 test "a lowered digit is found by typing a plain one, which gives no answer" (seed: Int) {
-  var guest = in_first_round(Catalog.from_list("H₂O\nCO₂\nNH₃\nCH₄"), seed)
+  var guest = Guest.in_first_round(Catalog.from_list("H₂O\nCO₂\nNH₃\nCH₄"), seed)
   guest.press("h2o")
   expect_round(guest, 1, "h2o")
-  expect words_shown(guest) == ["H₂O"]
+  expect guest.words_shown() == ["H₂O"]
   guest.press("\r{guest.find("H₂O")}")
   expect_round(guest, 2, "")
 }
@@ -159,7 +152,7 @@ test "a numeral counts as its plain digits, in a search, in the order and as a k
   for at, numeral in row.char_list() {
     (name, value) = ("No {numeral}x", first + at * step)
     catalog = Catalog.from_list("{name}\nTea")
-    var guest = in_first_round(catalog)
+    var guest = Guest.in_first_round(catalog)
     guest.press("no {value}x")
     expect_round(guest, 1, "no {value}x")
     expect guest.screen.count("· 1 match ") == 1 and guest.screen.contains(name)
@@ -173,20 +166,20 @@ test "a numeral counts as its plain digits, in a search, in the order and as a k
 
 test "so does a digit that's part of a sign" {
   (name, typed) = each(("90 ㎡", "90 m2"), ("⑶ Tea", "(3) tea"), ("⒉ Tea", "2. tea"))
-  var guest = in_first_round(Catalog.from_list("{name}\nCocoa"))
+  var guest = Guest.in_first_round(Catalog.from_list("{name}\nCocoa"))
   guest.press(typed)
   expect_round(guest, 1, typed)
   expect guest.screen.count("· 1 match ") == 1
 }
 
 test "words and fractions aren't digits" {
-  var guest = in_first_round(Catalog.from_list("Eleven\n½\n¾\n⅟\nⅣ"))
+  var guest = Guest.in_first_round(Catalog.from_list("Eleven\n½\n¾\n⅟\nⅣ"))
   guest.press("1")
   expect_round(guest, 2, "")
 }
 
 test "after Enter, her search stays in view and scrolls, and a second Enter changes nothing" {
-  var guest = in_first_round(numbers(2000))
+  var guest = Guest.in_first_round(numbers(2000))
   guest.press("1")
   top = guest.drawers()
   guest.press("\r")
@@ -204,9 +197,8 @@ test "after Enter, her search stays in view and scrolls, and a second Enter chan
 // The hints wrap on a narrow terminal, as does an accusation, and they mustn't crowd out the names.
 test "on the shortest terminal of each width, it says what a digit will do and how to answer" {
   columns = each(24..=81)
-  rows = if columns < 40 { 20 } else if columns < 80 { 14 } else { 11 }
-  var guest = Guest.new(Catalog.from_list("a1\na2\na3"), size: (columns, rows))
-  guest.press("\r")
+  var guest =
+    Guest.in_first_round(Catalog.from_list("a1\na2\na3"), size: (columns, fewest_rows(columns)))
   while guest.screen.contains("Open the drawer") {
     for (keys, hint) in [
       ("", "Enter, then 1-4 open 0-9 search"),
@@ -216,19 +208,17 @@ test "on the shortest terminal of each width, it says what a digit will do and h
       ("\r", "1-4 open a drawer"),
     ] {
       guest.press(keys)
-      prose = guest.screen.words().list().join(" ")
+      prose = guest.prose()
       expect prose.contains(hint) and prose.count("1-4") == 1 and prose.ends_with("^Q quit")
-      expect words_shown(guest) == ["a1", "a2", "a3"]
+      expect guest.words_shown() == ["a1", "a2", "a3"]
     }
 
-    guest.press(
-      "{1 + (guest.drawers().find_where(words => words.is_empty()) else panic("one is"))}"
-    )
+    guest.open_all([""])
   }
 }
 
 test "← does nothing during a search and isn't offered, and Ctrl-H corrects it" {
-  var guest = in_first_round(creatures())
+  var guest = Guest.in_first_round(creatures())
   first_round = guest.drawers()
   guest.press("1otx{left}")
   expect_round(guest, 2, "otx")
@@ -264,7 +254,7 @@ const editing_keys = [
 ]
 
 test "no key that she might edit a search with disturbs it, or the game" (name: Name, seed: Int) {
-  var guest = in_first_round(if each(true, false) { films() } else { creatures() }, seed)
+  var guest = Guest.in_first_round(if each(true, false) { films() } else { creatures() }, seed)
   guest.press("\r1{paste("a{name.text()}")}{each("", "\r")}")
   before = copy guest.app
   for key in editing_keys {
@@ -274,7 +264,7 @@ test "no key that she might edit a search with disturbs it, or the game" (name: 
 }
 
 test "← takes back an answer once the search is empty, however that came about" {
-  var guest = in_first_round(films())
+  var guest = Guest.in_first_round(films())
   guest.press("\r1{each("/", "3{backspace}", "3\r{backspace}", "/\r")}")
   expect guest.screen.contains("← back")
   guest.press(left)

@@ -16,7 +16,7 @@ test "each round shows every creature once" (answers: [Drawer; 5], seed: Int) {
   for answer in answers {
     expect guest.plates() == ["1", "2", "3", "4"]
     expect guest.drawers().map(words => words.size) == [25, 25, 25, 25]
-    expect guest.drawers().flat_map(words => words).sorted() == creature_names()
+    expect guest.words_shown() == creature_names()
     guest.press("{answer.number}")
   }
 }
@@ -43,8 +43,7 @@ test "a guest who lies twice at the harder setting is read" (
 }
 
 test "the ledger says which drawer she opened, and which she should have" {
-  var guest = Guest.new(creatures(), seed: 7)
-  guest.press("\r")
+  var guest = Guest.in_first_round(creatures(), seed: 7)
   truth = guest.find("Otter")
   _ = guest.answer_all("Otter", [1])
   guest.press("\r\r")
@@ -61,13 +60,8 @@ test "the ledger says which drawer she opened, and which she should have" {
 }
 
 test "it says so when nothing fits" {
-  var guest = Guest.new(Catalog.from_list("tea\ncoffee"))
-  guest.press("\r")
-  for _ in 0..2 {
-    empty = guest.drawers().find_where(words => words.is_empty()) else panic("two are empty")
-    guest.press("{empty + 1}")
-  }
-
+  var guest = Guest.in_first_round(Catalog.from_list("tea\ncoffee"))
+  guest.open_all(["", ""])
   expect guest.screen.contains("you lied more than once")
   guest.press("\r")
   expect guest.screen.contains("Choose one")
@@ -95,10 +89,7 @@ test "the allowance carries over to the next game" {
       guest.press("\r\r\r")
     }
     :stump_it => {
-      while guest.drawers().find_where(words => words.is_empty()) is some(empty) {
-        guest.press("{empty + 1}")
-      }
-
+      while guest.empty_drawer() is some(empty) { guest.press("{empty}") }
       expect guest.screen.contains("you lied more than {setting}")
       guest.press("\r")
     }
@@ -116,8 +107,7 @@ test "Ctrl-N gives up a game" {
 }
 
 test "scrolling reaches every entry of a long list, in just one drawer" {
-  var guest = Guest.new(numbers(601)), seen = List.filled(4, Set<Text>())
-  guest.press("\r")
+  var guest = Guest.in_first_round(numbers(601)), seen = List.filled(4, Set<Text>())
   key = each(down, page_down)
   for _ in 0..12 {
     for at, words in guest.drawers() { seen[at].extend(words) }
@@ -130,8 +120,7 @@ test "scrolling reaches every entry of a long list, in just one drawer" {
 
 test "long names aren't cut short" {
   start = "The Curious Incident of the Dog in the"
-  var guest = Guest.new(Catalog.from_list("{start} Morning\n{start} Evening"))
-  guest.press("\r")
+  var guest = Guest.in_first_round(Catalog.from_list("{start} Morning\n{start} Evening"))
   expect guest.find("Morning") != guest.find("Evening")
 }
 
@@ -145,8 +134,7 @@ test "typing searches the catalog, and Esc shows all of it again" {
 }
 
 test "a search leaves an entry in its drawer, and opening that clears the search" (seed: Int) {
-  var guest = Guest.new(creatures(), seed)
-  guest.press("\r")
+  var guest = Guest.in_first_round(creatures(), seed)
   drawer = guest.find("Quokka")
   guest.press("quo")
   expect guest.find("Quokka") == drawer and guest.drawers().sum(words => words.size) == 1
@@ -157,15 +145,14 @@ test "a search leaves an entry in its drawer, and opening that clears the search
 test "in a list with digits, they're typed until Enter" {
   var guest = Guest.new(numbers(601))
   guest.press("\r/14{backspace}{backspace}432")
-  expect guest.screen.contains("Round 1 ·") and guest.drawers().flat_map(words => words) == ["432"]
+  expect guest.screen.contains("Round 1 ·") and guest.words_shown() == ["432"]
   guest.press("\r{guest.find("432")}")
   expect guest.screen.contains("Round 2 ·")
 }
 
 test "one name with any drawer's number is enough for digits to be typed" {
   name = "Apollo {each(1..=4)}"
-  var guest = Guest.new(Catalog.from_list("Gemini\n{name}"))
-  guest.press("\r")
+  var guest = Guest.in_first_round(Catalog.from_list("Gemini\n{name}"))
   expect guest.screen.contains("Enter, then 1-4 open") and guest.screen.contains("0-9 search")
   guest.press(name)
   expect guest.screen.contains("Round 1 ·") and guest.screen.contains("Search: {name}")
@@ -199,8 +186,7 @@ test "searching has no effect on the game" (answers: [Drawer; 6], pick: u8, seed
 }
 
 test "an answer that's taken back isn't counted" (slip: Drawer, seed: Int) {
-  var guest = Guest.new(creatures(), seed)
-  guest.press("\r")
+  var guest = Guest.in_first_round(creatures(), seed)
   first_round = copy guest.screen
   guest.press("{slip.number}{slip.number}{left}{left}{left}")
   expect guest.screen == first_round
@@ -221,8 +207,7 @@ test "every round is shuffled afresh, even after the same answers" {
 }
 
 test "the last answer can be taken back until the card is drawn" {
-  var guest = Guest.new(creatures())
-  guest.press("\r")
+  var guest = Guest.in_first_round(creatures())
   rounds = guest.answer_all("Wombat")
   guest.press(left)
   expect guest.screen.contains("Round {rounds} ·")
@@ -235,8 +220,7 @@ test "the last answer can be taken back until the card is drawn" {
 }
 
 test "the eye opens by itself" {
-  var guest = Guest.new(creatures())
-  guest.press("\r")
+  var guest = Guest.in_first_round(creatures())
   _ = guest.answer_all("Owl")
   shut = copy guest.screen
   for _ in 0..9 {
@@ -290,8 +274,7 @@ test "no keys break a screen of any size" (keys: List<Keystroke>, columns: u8, r
 }
 
 test "a terminal with no room for the drawers says so, and the game waits" {
-  var guest = Guest.new(creatures())
-  guest.press("\r")
+  var guest = Guest.in_first_round(creatures())
   first_round = copy guest.screen
   guest.resize((80, 10))
   expect guest.screen.contains("Too small")
