@@ -36,11 +36,10 @@ test "a right-to-left name can be read whole on its card" (window: Window) {
   words = List.filled_by(200, at => "א{at + 500}")
   var guest = Guest.in_first_round(Catalog.from_list("{words.join(" ")}\nTea"), size: window.size())
   var seen = ""
-  while guest.screen.contains("Open the drawer") {
-    guest.press("א")
-    hers = guest.plates().find_where(plate => plate.contains("1 match")) else panic("it's listed")
-    guest.press("\r{hers + 1}")
-  }
+  _ = guest.play(:honest, (edit asked, _) => {
+    asked.press("א\r")
+    1 + (asked.plates().find_where(plate => plate.contains("1 match")) else panic("it's listed"))
+  })
 
   guest.press("\r")
   guest.scroll(down, now => seen.add(now.screen))

@@ -1,31 +1,14 @@
 import random
 import ./creatures { creatures }
 import ./guest {
-  Guest, Window, coffee_and_tea, down, fewest_rows, numbers, page_down, page_up, right, up,
+  Guest, Memory, Window, coffee_and_tea, down, fewest_rows, numbers, page_down, page_up, right, up,
 }
+import ./lying { Lie, Plan, lies_in }
 
-// What a guest remembers of a round: the drawer that she saw her choice in, and the one she opened.
-data Memory { holder: Int, opened: Int }
-
-// In this round, she opens the drawer that's `shift` places on from the true one.
-data Lie { round: RoundIndex, shift: Shift }
-type RoundIndex = Int where 0 <= it < 8
-type Shift = Int where 1 <= it <= 3
-
-// Plays at the harder setting, as far as "I have it." She looks for `word` by searching.
-fn play(edit guest: Guest, word: Str, lies: [Lie]) -> List<Memory> {
-  var memories = List<Memory>()
+// Plays at the harder setting, as far as "I have it."
+fn play_harder(edit guest: Guest, word: Str, plan: Plan) -> List<Memory> {
   guest.press("\t\r")
-  while guest.screen.contains("Open the drawer") {
-    guest.press("/{word}\r")
-    holder = 1 + (guest.rummage(down).find_where(words => words.has(word)) else panic("it's lost"))
-    shift = lies.first_where(lie => lie.round == memories.size)?.shift else 0
-    opened = (holder - 1 + shift) % 4 + 1
-    guest.press("{opened}")
-    memories.push(Memory { holder, opened })
-  }
-
-  memories
+  guest.play(plan, (edit asked, _) => asked.search_for(word))
 }
 
 // Returns the ledger that she expects, from her memory alone.
@@ -57,7 +40,7 @@ fn never_seen(edit guest: Guest, key: Str, phrases: [Text]) -> List<Text> {
 test "the ledger is just as the guest remembers it" (pick: u8, lies: [Lie; 2], seed: Int) {
   var guest = Guest.new(creatures(), seed)
   name = copy guest.app.catalog.entries[pick % 100].name
-  memories = play(edit guest, name, lies[..each(0..=2)])
+  memories = play_harder(edit guest, name, :lies(lies[..each(0..=2)]))
   guest.press("\r\r")
   ledger = guest.screen.lines().filter(line => line.contains("You opened"))
   expect ledger.map(line => line.words().list().join(" ")) == true_ledger(memories)
@@ -66,9 +49,9 @@ test "the ledger is just as the guest remembers it" (pick: u8, lies: [Lie; 2], s
 }
 
 test "only an accusation is red" {
-  lies = [Lie { round: 0, shift: 1 }, Lie { round: 2, shift: 3 }]
+  lies = [Lie { round: 1, shift: 1 }, Lie { round: 3, shift: 3 }]
   var guest = Guest.new(creatures())
-  memories = play(edit guest, "Otter", lies[..each(0..=2)])
+  memories = play_harder(edit guest, "Otter", :lies(lies[..each(0..=2)]))
   guest.press("\r\r")
   has_lied = memories.any(memory => memory.opened != memory.holder)
   expect (guest.color_of(true_verdict(memories)) is :red) == has_lied
@@ -78,7 +61,8 @@ test "only an accusation is red" {
 
 test "a lie that's off the screen can be reached by scrolling" {
   var guest = Guest.new(creatures(), size: (80, 16))
-  memories = play(edit guest, "Otter", [Lie { round: 0, shift: 1 }, Lie { round: 5, shift: 2 }])
+  plan = Plan.lies([Lie { round: 1, shift: 1 }, Lie { round: 6, shift: 2 }])
+  memories = play_harder(edit guest, "Otter", plan)
   guest.press("\r\r")
   top = copy guest.screen
   expect top.contains("Round 1 ") and not top.contains("Round 6 ")
@@ -91,7 +75,7 @@ test "a lie that's off the screen can be reached by scrolling" {
 
 test "every round can be reached on any terminal" (window: Window, lies: [Lie; 2], seed: Int) {
   var guest = Guest.new(creatures(), seed, window.size())
-  memories = play(edit guest, "Otter", lies)
+  memories = play_harder(edit guest, "Otter", :lies(lies))
   guest.press("\r\r")
   key = each(down, page_down)
   expect never_seen(edit guest, key, true_ledger(memories) + [true_verdict(memories)]) == []
@@ -99,24 +83,21 @@ test "every round can be reached on any terminal" (window: Window, lies: [Lie; 2
 
 // She looks through every drawer in every round, lies twice, and reads the card and the ledger.
 fn expect_playable(columns: Int, rows: Int, seed: Int) {
-  var guest = Guest.new(creatures(), seed, (columns, rows)), memories = List<Memory>()
+  var guest = Guest.new(creatures(), seed, (columns, rows))
   names = guest.app.catalog.entries.map(entry => entry.name)
   expect guest.rummage(page_down) == [names]
 
   guest.press("\t\r")
-  while guest.screen.contains("Open the drawer") {
-    drawers = guest.rummage(page_down)
+  memories = guest.play(lies_in([1, 2]), (edit asked, _) => {
+    drawers = asked.rummage(page_down)
     expect drawers.flat_map(words => words).sorted() == names
 
     // The count of matches mustn't push a drawer's number off its plate.
-    guest.press("e")
-    expect guest.plates().map(plate => Text(plate.cut(' ').0)) == ["1", "2", "3", "4"]
+    asked.press("e")
+    expect asked.plates().map(plate => Text(plate.cut(' ').0)) == ["1", "2", "3", "4"]
 
-    holder = 1 + (drawers.find_where(words => words.has("Otter")) else panic("they're all there"))
-    opened = if memories.size < 2 { holder % 4 + 1 } else { holder }
-    guest.press("{opened}")
-    memories.push(Memory { holder, opened })
-  }
+    1 + (drawers.find_where(words => words.has("Otter")) else panic("they're all there"))
+  })
 
   guest.press("\r")
   expect never_seen(edit guest, down, ["Otter"]) == []
@@ -156,7 +137,7 @@ test "the card has the entry's place in the catalog, its name and its note" {
     (100, "Zebra", "Scans as a tin of peaches."),
   )
   var guest = Guest.new(creatures())
-  _ = play(edit guest, name, [])
+  _ = play_harder(edit guest, name, :honest)
 
   // It's drawn alone, and then again above the ledger.
   for _ in 0..2 {
@@ -168,7 +149,7 @@ test "the card has the entry's place in the catalog, its name and its note" {
 test "a host's entries are numbered as they're shown, and not as they were listed" {
   (number, name) = each((1, "Cider"), (2, "Cocoa"), (3, "Tea"))
   var guest = Guest.new(Catalog.from_list("Tea\n\nCider\ntea\nCocoa"))
-  _ = play(edit guest, name, [])
+  _ = play_harder(edit guest, name, :honest)
   guest.press("\r")
   expect guest.screen.contains("╭ No. {number} ─") and guest.screen.contains(" {name} ")
 }
@@ -182,7 +163,7 @@ test "a long name can be read to its end, and leaves room for the ledger" {
   (word_count, size) = each((20, (80, 14)), (20, (40, 16)), (150, (80, 24)), (150, (40, 16)))
   start = List.filled_by(word_count, at => "word{at}x")
   var guest = Guest.new(long_twins(start), size: size)
-  memories = play(edit guest, "Morning", [Lie { round: 1, shift: 1 }])
+  memories = play_harder(edit guest, "Morning", lies_in([2]))
   guest.press("\r")
   (forward, back) = each((down, up), (page_down, page_up))
   expect never_seen(edit guest, forward, start + ["Morning"]) == []
@@ -193,7 +174,7 @@ test "a long name can be read to its end, and leaves room for the ledger" {
 
 test "a page of a tall card is more than a row" {
   var guest = Guest.new(long_twins(List.filled_by(150, at => "word{at}x")))
-  _ = play(edit guest, "Morning", [])
+  _ = play_harder(edit guest, "Morning", :honest)
   guest.press("\r")
   expect not guest.screen.contains("Morning")
   guest.press(page_down)
@@ -242,25 +223,17 @@ test "a long name is cut short in a denial, and the rest of the line is kept" {
     == "You denied {"茶".repeat(11)}…, but it was yours. A lie!"
 }
 
-// Opens a drawer that doesn't hold `word`.
-fn lie_about(edit guest: Guest, word: Str) -> Memory {
-  guest.press("/{word}\r")
-  holder = 1 + (guest.rummage(down).find_where(words => words.has(word)) else panic("it's lost"))
-  guest.press("{holder % 4 + 1}")
-  Memory { holder, opened: holder % 4 + 1 }
-}
-
 // She lies in every round and denies every card, which makes for the longest summary. Then she
 // shows her own.
 fn expect_room_to_argue(take catalog: Catalog, choice: Str, size: (Int, Int), seed: Int) {
   var guest = Guest.new(catalog, seed, size), memories = List<Memory>(), denials = List<Text>()
   guest.press("\t\r")
   for times in ["twice", "three times", "four times"] {
-    while guest.screen.contains("Open the drawer") {
-      heading = "Round {memories.size + 1} · you may lie {times} in all"
-      expect times == "twice" or guest.prose().contains(heading)
-      memories.push(lie_about(edit guest, choice))
-    }
+    memories += guest.play(:always_lies, memories.size, (edit asked, round) => {
+      heading = "Round {round} · you may lie {times} in all"
+      expect times == "twice" or asked.prose().contains(heading)
+      asked.search_for(choice)
+    })
 
     has_card = guest.screen.contains("I have it.")
     if has_card {

@@ -1,16 +1,13 @@
-type ItemCount = Int where 2 <= it <= 150
+import ./lying { Lie, Plan }
 
-// A lie in this round, which opens the drawer that's `shift` places on from the true one.
-data Lie { round: RoundIndex, shift: Shift }
-type RoundIndex = Int where 0 <= it < 8
-type Shift = Int where 1 <= it <= 3
+type ItemCount = Int where 2 <= it <= 150
 
 // Plays as a guest does, by looking in the drawers. Returns the game and the rounds she lied in.
 fn play(
   count: Size,
   allowance: Allowance,
   choice: Size,
-  plan: [Lie],
+  plan: Plan,
   seed: Int,
 ) -> (Game, List<Int>) {
   var rng = random.new(seed), lied_in = List<Int>()
@@ -18,9 +15,9 @@ fn play(
   while game.stage is :asking(deal) {
     [truth] = Drawer.all.filter(drawer => deal.contents(drawer).has(choice))
       else panic("her choice isn't in exactly one drawer")
-    shift = plan.first_where(lie => lie.round == game.rounds().size)?.shift else 0
-    if shift > 0 { lied_in.push(game.rounds().size) }
-    game.open(Drawer.all[(Int(truth) + shift) % 4], edit rng)
+    opened = Drawer.all[plan.answer(game.rounds().size + 1, truth.number) - 1]
+    if opened != truth { lied_in.push(game.rounds().size) }
+    game.open(opened, edit rng)
   }
 
   (game, lied_in)
@@ -57,7 +54,7 @@ test "a fair guest's choice is named, and her lies are found" (
   seed: Int,
 ) {
   choice = Int(pick) % count
-  (game, lied_in) = play(count, allowance, choice, lies[..each(0..=allowance)], seed)
+  (game, lied_in) = play(count, allowance, choice, :lies(lies[..each(0..=allowance)]), seed)
   expect game.stage == :named(choice)
   for at, round in game.rounds() { expect round.is_lie(choice) == lied_in.has(at) }
   expect game.lies(choice) == lied_in.map(at => at + 1)
@@ -86,7 +83,7 @@ test "a guest who opens only empty drawers stumps it" (allowance: Allowance, see
 }
 
 test "an answer after the end changes nothing" {
-  (finished, _) = play(10, 1, 3, [], 0)
+  (finished, _) = play(10, 1, 3, :honest, 0)
   var game = copy finished, rng = random.new(0)
   game.open(each(Drawer.all), edit rng)
   expect game == finished
@@ -101,15 +98,16 @@ test "whenever her lies are within the raised allowance, her choice is named" (
   seed: Int,
 ) {
   choice = Int(pick) % count
-  plan = lies[..each(0..=5)]
+  plan = Plan.lies(lies[..each(0..=5)])
   var rng = random.new(seed), told = 0, round = 0
   var game = Game.new(count, allowance, edit rng)
   for retry in 0..=2 {
     expect game.stage is :asking(_) and game.allowance == allowance + retry
     while game.stage is :asking(deal) {
-      shift = plan.first_where(lie => lie.round == round % 8)?.shift else 0
-      if shift > 0 { told += 1 }
-      game.open(Drawer.all[(Int(deal.drawer_of[choice]) + shift) % 4], edit rng)
+      truth = deal.drawer_of[choice]
+      opened = Drawer.all[plan.answer(round % 8 + 1, truth.number) - 1]
+      if opened != truth { told += 1 }
+      game.open(opened, edit rng)
       round += 1
     }
 

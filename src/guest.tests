@@ -3,6 +3,7 @@ import extra/term_ui as ui
 import extra/tui
 import ./app { App }
 import ./catalog { Catalog }
+import ./lying { Plan }
 import ./view
 
 pub const up = "\x1b[A"
@@ -157,17 +158,45 @@ pub fn Guest.find(self, name: Str) -> Int {
   @plates()[at].cut(' ').0.to_int() else panic("the drawer has no number")
 }
 
-// Answers until the questions stop, and lies in these rounds. Returns how many rounds there were,
-// counting those that were `played` already.
-pub fn Guest.answer_all(edit self, name: Str, lie_in: [Int] = [], played: Int = 0) -> Int {
-  var rounds = played
-  while @screen.contains("Round {rounds + 1} ·") {
-    rounds += 1
-    truth = @find(name)
-    @press("{if lie_in.has(rounds) { truth % 4 + 1 } else { truth }}")
+// Returns the number of the drawer that holds this word, which she searches and scrolls for. After
+// that, a digit opens a drawer whatever the list.
+pub fn Guest.search_for(edit self, word: Str) -> Int {
+  @press("/{word}\r")
+  1 + (@rummage(down).find_where(words => words.has(word)) else panic("it's lost"))
+}
+
+// What she remembers of a round: the drawer that she saw her choice in, and the one she opened.
+pub data Memory { holder: Int, opened: Int }
+
+// Answers until the questions stop, after the rounds that were `played` already. `find` is given
+// each round's number, and returns the drawer that holds her choice.
+pub fn Guest.play(
+  edit self,
+  plan: Plan,
+  played: Int = 0,
+  find: fn(edit Guest, Int) -> Int,
+) -> List<Memory> {
+  var memories = List<Memory>()
+  while @screen.contains("Open the drawer") {
+    round = played + memories.size + 1
+    holder = find(edit self, round)
+    opened = plan.answer(round, holder)
+    @press("{opened}")
+    memories.push(Memory { holder, opened })
   }
 
-  rounds
+  memories
+}
+
+// Plays for a name that's in plain view. Returns how many rounds there were, counting those that
+// were `played` already.
+pub fn Guest.answer_all(edit self, name: Str, plan: Plan = :honest, played: Int = 0) -> Int {
+  memories = @play(plan, played, (edit guest, round) => {
+    expect guest.screen.contains("Round {round} ·")
+    guest.find(name)
+  })
+
+  played + memories.size
 }
 
 // Opens the drawer that holds each of these in turn, or an empty one for "".

@@ -1,6 +1,7 @@
 // Tab, which denies the card and makes the Catalog try again.
 import ./creatures { creatures }
 import ./guest { Guest, coffee_and_tea, left }
+import ./lying { lies_in }
 
 fn after_opening(names: [Str]) -> Guest {
   var guest = Guest.in_first_round(coffee_and_tea())
@@ -10,7 +11,7 @@ fn after_opening(names: [Str]) -> Guest {
 
 test "a guest who lied once too often is read at the second try" (seed: Int) {
   var guest = Guest.in_first_round(creatures(), seed)
-  rounds = guest.answer_all("Otter", [1, 2])
+  rounds = guest.answer_all("Otter", lies_in([1, 2]))
   if not guest.screen.contains("No card fits") {
     guest.press("\r")
     expect guest.card() != "Otter"

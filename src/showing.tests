@@ -81,10 +81,10 @@ test "the mark follows her search" (seed: Int) {
 
 test "digits are searched for, and showing the drawn card doesn't deny it" {
   var guest = Guest.in_first_round(numbers(1000))
-  while guest.screen.contains("Open the drawer") {
-    guest.press("314\r")
-    guest.press("{guest.find("314")}")
-  }
+  _ = guest.play(:honest, (edit asked, _) => {
+    asked.press("314\r")
+    asked.find("314")
+  })
 
   guest.press("\r{right}314\r")
   expect guest.screen.contains("So you say it was") and guest.card() == "314"

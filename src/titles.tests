@@ -3,6 +3,7 @@ import unicode
 import ./catalog { Catalog }
 import ./creatures { creatures }
 import ./guest { Guest, escape, page_down, right }
+import ./lying { lies_in }
 
 const queen = "The African Queen"
 const orange = "A Clockwork Orange"
@@ -66,14 +67,13 @@ test "any part of a title finds it, whole or shortened" (from: u8, size: u8) {
 }
 
 test "the opening screen, the card and the list that → opens have the whole title" (seed: Int) {
-  var guest = Guest.new(listing(mixed_list()), seed), round = 1
+  var guest = Guest.new(listing(mixed_list()), seed)
   expect guest.rummage(page_down)[0].has("Nest")
   guest.press("\r")
-  while guest.screen.contains("Round {round} ·") {
-    truth = number_with(cells_of(guest), "One Flew Over th…")
-    guest.press("{if round == 2 { truth % 4 + 1 } else { truth }}")
-    round += 1
-  }
+  _ = guest.play(lies_in([2]), (edit asked, round) => {
+    expect asked.screen.contains("Round {round} ·")
+    number_with(cells_of(asked), "One Flew Over th…")
+  })
 
   guest.press("\r")
   expect guest.card() == nest

@@ -1,8 +1,7 @@
 import ./catalog { Catalog }
 import ./creatures { creatures }
 import ./guest { Guest, backspace, ctrl_n, down, escape, left, numbers, page_down, paste, right }
-
-type RoundNumber = Int where 1 <= it <= 8
+import ./lying { RoundNumber, lies_in }
 
 fn creature_names() -> List<Text> { creatures().entries.map(entry => entry.name) }
 
@@ -29,7 +28,7 @@ test "a guest who lies twice at the harder setting is read" (
   name = creature_names()[pick % 100]
   var guest = Guest.new(creatures(), seed)
   guest.press("\t\r")
-  rounds = guest.answer_all(name, lies)
+  rounds = guest.answer_all(name, lies_in(lies))
   expect rounds <= 8 and guest.screen.contains("I have it.") and not guest.screen.contains(name)
   guest.press("\r")
   expect guest.screen.contains(" {name} ") and not guest.screen.contains("Round")
@@ -45,7 +44,7 @@ test "a guest who lies twice at the harder setting is read" (
 test "the ledger says which drawer she opened, and which she should have" {
   var guest = Guest.in_first_round(creatures(), seed: 7)
   truth = guest.find("Otter")
-  _ = guest.answer_all("Otter", [1])
+  _ = guest.answer_all("Otter", lies_in([1]))
   guest.press("\r\r")
   expect guest.screen.contains("Has a favorite rock.")
     and guest.screen.contains("You lied in round 1.")
@@ -190,7 +189,7 @@ test "an answer that's taken back isn't counted" (slip: Drawer, seed: Int) {
   first_round = copy guest.screen
   guest.press("{slip.number}{slip.number}{left}{left}{left}")
   expect guest.screen == first_round
-  _ = guest.answer_all("Wombat", [2])
+  _ = guest.answer_all("Wombat", lies_in([2]))
   guest.press("\r\r")
   expect guest.screen.contains("Wombat") and guest.screen.contains("You lied in round 2.")
 }
