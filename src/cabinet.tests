@@ -1,3 +1,4 @@
+import ./creatures { creatures }
 import ./drawers { Drawer }
 import ./guest { Guest, Window, down, page_down, page_up, up }
 
@@ -86,6 +87,16 @@ test "an arrow moves all the drawers by a row, and a page by all but one of thei
   for at, names in moved { expect names[0] == top[at][distance * columns] }
   guest.press("{forward}{back}")
   expect guest.drawers() == moved
+}
+
+test "the mouse's wheel scrolls only the drawer under it, by three rows" {
+  var guest = Guest.in_first_round(creatures(), size: (80, 16))
+  var stepped = Guest.in_first_round(creatures(), size: (80, 16))
+  top = guest.drawers()
+  guest.press("\x1b[<65;10;6M")  // a notch down, at column 10 and row 6
+  stepped.press(down.repeat(3))
+  expect guest.drawers()[0] == stepped.drawers()[0] and guest.drawers()[0] != top[0]
+  expect guest.drawers()[1..] == top[1..] and guest.screen.contains("Round 1 ·")
 }
 
 test "a page is just as long when names wrap or are shortened" {

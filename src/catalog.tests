@@ -1,5 +1,5 @@
 import extra/tui
-import ./guest { flag }
+import ./guest { Guest, flag }
 
 fn names(list: Str) -> List<Text> { Catalog.from_list(list).entries.map(entry => entry.name) }
 
@@ -13,6 +13,13 @@ test "entries are sorted by their letters and by the value of their numbers" {
   expect names("Apollo 11\n100\nApollo 9\n20\n3") == ["3", "20", "100", "Apollo 9", "Apollo 11"]
   expect names("10\n9\n007\n0") == ["0", "007", "9", "10"]
   expect names("1000000000\n999999999") == ["999999999", "1000000000"]
+}
+
+test "a list is shown in one order across alphabets and signs, without its twins" {
+  guest = Guest.new(Catalog.from_list("Євген\nЯків\n¡Three Amigos!\nZurich\nUs\nUS\n1.25\n1.5"))
+  expect guest.screen.contains("7 cards")
+  expect guest.drawer_lines()
+    == [["1.5", "1.25", "Us", "Zurich", "¡Three Amigos!", "Яків", "Євген"]]
 }
 
 test "commas between thousands don't part a number" {

@@ -116,6 +116,18 @@ test "each of the Six Nations' flags is a card, and pasting one marks it" {
   expect guest.plates() == ["Catalog · 1 match"]
 }
 
+test "a / that she types first isn't searched for, but a second or a pasted one is" {
+  var guest = at_ending(Catalog.from_list("/bin\n/home/usr\n/usr\n/usr/bin"))
+  guest.press("{right}/usr")
+  expect guest.query() == "usr" and guest.plates() == ["Catalog · 3 matches"]
+  expect guest.marked() == "/home/usr"
+  for keys in ["//usr", paste("/usr")] {
+    guest.press(escape)
+    guest.press(keys)
+    expect guest.marked() == "/usr"
+  }
+}
+
 test "Esc goes from a shown card to the search that found it" {
   var guest = at_ending(creatures())
   guest.press("{right}ot{down}")

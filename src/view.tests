@@ -218,6 +218,8 @@ test "the last answer can be taken back until the card is drawn" {
   expect guest.screen.contains("Round 1 ·")
 }
 
+fn has_eye(screen: Str) -> Bool { screen.chars.any(char => char is '█' | '▀' | '▄') }
+
 test "the eye opens by itself" {
   var guest = Guest.in_first_round(creatures())
   _ = guest.answer_all("Owl")
@@ -228,6 +230,31 @@ test "the eye opens by itself" {
   }
 
   expect guest.screen.count("█") > shut.count("█")
+}
+
+test "the eye is left out if there's no room for it, and the words and keys stay" {
+  var guest = Guest.in_first_round(creatures())
+  _ = guest.answer_all("Owl")
+  expect has_eye(guest.screen.cut_text("I have it.").0)
+  guest.resize((80, 11))
+  expect not has_eye(guest.screen) and guest.screen.contains("I have it.")
+  expect guest.screen.contains("Tell the room") and guest.hints().contains("Enter draw the card")
+  guest.press("\r")
+  expect guest.card() == "Owl"
+}
+
+test "the Catalog says something new in each of the first four rounds" (seed: Int) {
+  var guest = Guest.new(creatures(), seed)
+  guest.press("\t\r")
+  for musing in [
+    "Or don't. I shall know.",
+    "I have moved things about.",
+    "Keep a straight face.",
+    "A shape, in the fog…",
+  ] {
+    expect guest.screen.contains(musing)
+    guest.press("{guest.find("Otter")}")
+  }
 }
 
 test "a guest is accused only once she has lied" (seed: Int) {
@@ -281,4 +308,33 @@ test "a terminal with no room for the drawers says so, and the game waits" {
   guest.press("1")
   guest.resize((80, 24))
   expect guest.screen == first_round
+}
+
+test "on a large terminal the page is centered, and the rest is blank" {
+  lines = Guest.in_first_round(creatures(), size: (200, 50)).screen.lines().map(line => Text(line))
+  expect lines.find_where(line => not line.is_blank()) == 7
+  expect lines.find_last_where(line => not line.is_blank()) == 42
+  written = lines.filter(line => not line.is_blank())
+  expect written.map(line => line.bytes.skip(0, " ")).min() == 40
+  expect written.map(line => line.trim_end().char_count()).max() == 160
+}
+
+fn invitation(guest: Guest) -> Text { guest.screen.lines().last_items(2)[0].trim() }
+
+test "the line above the hints says what she can type, on each screen that has a search" {
+  digits = "Type letters or digits to search. I promise not to look."
+  letters = "Type a few letters to search. I promise not to look."
+  (list, choice, at_first, after_enter) = each(
+    ("Apollo 13\nGemini", "Gemini", digits, "Now press the drawer's number."),
+    ("Coffee\nTea", "Tea", letters, letters),
+  )
+  var guest = Guest.new(Catalog.from_list(list))
+  expect invitation(guest) == at_first
+  guest.press("\r")
+  expect invitation(guest) == at_first
+  guest.press("\r")
+  expect invitation(guest) == after_enter
+  _ = guest.play(:honest, (edit asked, _) => asked.search_for(choice))
+  guest.press("\r{right}")
+  expect guest.screen.contains("Show me yours") and invitation(guest) == at_first
 }
