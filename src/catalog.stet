@@ -1,8 +1,7 @@
 // The items that a guest chooses among, in the order that they're shown.
-import text_search
 import unicode
 import ./drawers { Drawer }
-import ./numbers
+import ./name_keys { entry_key, loosened, search_key, sort_key }
 import ./visible
 
 // `note` is a line for the item's card. A host's entries have none.
@@ -50,30 +49,6 @@ ListError is Shown {
   }
 }
 
-// Sorts search keys by their letters, and by the value of any numbers, so that "Apollo 9" comes
-// before "Apollo 11", and "$500" before "$1,000".
-fn sort_key(searched: Str) -> Text {
-  var key = List<u8>()
-  joined = numbers.without_thousands_commas(searched)
-  for run in joined.chunks_by(byte => byte.is_digit()) {
-    significant = run[run.skip(0, "0")..]
-    if run[0].is_digit() { key.extend(significant.size.zero_pad(4)) }
-    key.extend(significant)
-  }
-
-  key.utf8_lossy()
-}
-
-// Two spellings with the same key are the same name.
-fn entry_key(name: Str) -> Text { unicode.name_key(visible.form(name)) }
-
-// This ignores accents and joiners as well, and how a digit is written.
-fn search_key(text: Str) -> Text { loosened(entry_key(text)) }
-
-fn loosened(key: Str) -> Text {
-  text_search.fold(numbers.with_plain_digits(visible.without_joiners(key)))
-}
-
 // Whether a guest might see this name with a … in it.
 fn is_long(name: Str) -> Bool {
   unicode.display_width(name) > short_width or name.contains("…")
@@ -87,25 +62,28 @@ pub spec fn Catalog.needs_typing(self, char: Char) -> Bool {
 fn has_drawer_key(text: Str) -> Bool { text.chars.any(char => Drawer.of_key(char) is not none) }
 
 // Working out keys takes most of the time that a huge list needs, so it's done once for each entry.
-type Keyed { entry: Entry, key: Text }
-  claim @key == search_key(@entry.name) and @key == loosened(entry_key(@entry.name))
+type Keyed { entry: Entry, searched_as: Text }
+  claim @searched_as == search_key(@entry.name)
+  claim @searched_as == loosened(entry_key(@entry.name))
 
 // Keeps only the first of any entries that read the same, since a guest couldn't tell which of them
 // was hers.
 pub fn Catalog.new(take listed: List<Entry>) -> Catalog {
   var kept = List<Keyed>(), seen = Set<Text>()
   for entry in take listed {
-    key = entry_key(entry.name)
-    if not key.is_empty() and seen.add(key) { kept.push(Keyed { entry, key: loosened(key) }) }
+    spelling = entry_key(entry.name)
+    if not spelling.is_empty() and seen.add(spelling) {
+      kept.push(Keyed { entry, searched_as: loosened(spelling) })
+    }
   }
 
   if kept.size < 2 { fail ListError.too_short }
-  kept.sort_by(keyed => sort_key(keyed.key))
+  kept.sort_by(keyed => sort_key(keyed.searched_as))
   var entries = List<Entry>(), search_keys = List<Text>()
   for keyed in take kept {
-    Keyed { entry, key } = take keyed
+    Keyed { entry, searched_as } = take keyed
     entries.push(entry)
-    search_keys.push(key)
+    search_keys.push(searched_as)
   }
 
   widest_name = entries.map(entry => unicode.display_width(entry.name)).max()
