@@ -1,6 +1,7 @@
 // Whole evenings on the screen, beside a plain model that's written from the spec. The model knows
 // only the keys that were pressed, and what the drawers were seen to hold.
 import ./guest { Guest, backspace, ctrl_h, ctrl_n, down, escape, left, right, up }
+import ./host_list
 
 const drinks = ["ale", "cider", "cocoa", "gin", "mead", "milk", "port", "rum", "tea"]
 
@@ -344,7 +345,7 @@ fn begin_evening(count: DrinkCount, seed: Int) -> (Guest, Model) {
   names = List.filled_by(count, at => if has_digits { "{drinks[at]}{at + 1}" } else { drinks[at] })
 
   // The terminal is tall enough for the longest ledger.
-  (Guest.new(Catalog.from_list(names.join("\n")), seed, (80, 36)), Model { names, has_digits })
+  (Guest.new(host_list.parse(names.join("\n")), seed, (80, 36)), Model { names, has_digits })
 }
 
 fn play_evening(count: DrinkCount, moves: [Move], seed: Int) {
@@ -413,7 +414,7 @@ test "a search may be longer than the screen" {
 
 test "the answer that stumped it can be taken back" (seed: Int) {
   var model = Model { names: ["ale", "cider"] }
-  var guest = Guest.new(Catalog.from_list("ale\ncider"), seed)
+  var guest = Guest.new(host_list.parse("ale\ncider"), seed)
   make(:enter, edit guest, edit model)
   while guest.empty_drawer() is some(empty) {
     make(:answer(Drawer.all[empty - 1]), edit guest, edit model)
@@ -426,7 +427,7 @@ test "the answer that stumped it can be taken back" (seed: Int) {
 }
 
 test "the drawers differ from one game to the next" {
-  var guest = Guest.new(Catalog.from_list(drinks.join("\n"))), seen = Set<List<List<Text>>>()
+  var guest = Guest.new(host_list.parse(drinks.join("\n"))), seen = Set<List<List<Text>>>()
   for _ in 0..3 {
     guest.press("{ctrl_n}\r")
     _ = seen.add(guest.drawers())

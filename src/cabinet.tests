@@ -1,6 +1,7 @@
 import ./creatures { creatures }
 import ./drawers { Drawer }
 import ./guest { Guest, Window, down, page_down, page_up, up }
+import ./host_list
 
 type EntryCount = Int where 2 <= it <= 40
 type WordCount = Int where 1 <= it <= 16
@@ -11,7 +12,7 @@ fn distinct_words(count: Int, lengths: [WordCount]) -> Catalog {
     List.filled_by(lengths[entry % lengths.size], word => "e{entry}w{word}").join(" ")
   })
 
-  Catalog.from_list(names.join("\n"))
+  host_list.parse(names.join("\n"))
 }
 
 fn words_of(catalog: Catalog, items: [Size]) -> List<Text> {
@@ -64,7 +65,7 @@ test "so can the entries of any list, on any terminal" (
 // The two begin alike, so they can be told apart only if neither loses its last letter.
 test "a name is whole whether it just fits its drawer or just doesn't" {
   letters = "m".repeat(each(28..40))
-  var guest = Guest.in_first_round(Catalog.from_list("{letters}X\n{letters}Y"))
+  var guest = Guest.in_first_round(host_list.parse("{letters}X\n{letters}Y"))
   shown = guest.drawers().map(words => words.join("")).filter(name => not name.is_empty())
   expect shown.sorted() == ["{letters}X", "{letters}Y"]
 }
@@ -145,7 +146,7 @@ test "a page may end partway through an entry" {
 
 test "names in wide letters all fit, and line up" {
   names = List.filled_by(40, at => "x{"茶".repeat(at % 4)}{at}")
-  var guest = Guest.in_first_round(Catalog.from_list(names.join("\n")))
+  var guest = Guest.in_first_round(host_list.parse(names.join("\n")))
   expect guest.rummage(down).flat_map(words => words).sorted() == names.sorted()
 
   // Each of the four drawers has two columns, and they're stacked in pairs.
@@ -184,7 +185,7 @@ test "a drawer changes only if it has one column and scrolls, and then it has tw
   count = each(2, 3, 5, 9, 20)
   filler = "{"m".repeat(word_size)} ".repeat(40)
   names = List.filled_by(count, at => "X{at.zero_pad(2)}{filler[..widths[at % 3] - 3]}")
-  catalog = Catalog.from_list(names.join("\n"))
+  catalog = host_list.parse(names.join("\n"))
   whole = drawer_lines(catalog, (2 * half, height + 2), may_shorten: false)
   shown = drawer_lines(catalog, (2 * half, height + 2), may_shorten: true)
 

@@ -2,7 +2,6 @@
 import unicode
 import ./drawers { Drawer }
 import ./name_keys { entry_key, loosened, search_key, sort_key }
-import ./visible
 
 // `note` is a line for the item's card. A host's entries have none.
 pub data Entry { name: Text, note: Text = "" }
@@ -38,16 +37,7 @@ const short_width = 17
 // The most long names that one excerpt is compared with, so that a huge list is quick to draw.
 const max_compared = 1000
 
-pub type ListError = too_short | control_character(line: Int)
-
-ListError is Shown {
-  fn text(self) -> LogLine {
-    match self {
-      :too_short => "the list needs at least two different entries, each on its own line"
-      :control_character(line) => "line {line} of the list has a control character"
-    }
-  }
-}
+pub data TooFewEntries {}
 
 // Whether a guest might see this name with a … in it.
 fn is_long(name: Str) -> Bool {
@@ -77,7 +67,7 @@ pub fn Catalog.new(take listed: List<Entry>) -> Catalog {
     }
   }
 
-  if kept.size < 2 { fail ListError.too_short }
+  if kept.size < 2 { fail TooFewEntries {} }
   kept.sort_by(keyed => sort_key(keyed.searched_as))
   var entries = List<Entry>(), search_keys = List<Text>()
   for keyed in take kept {
@@ -104,28 +94,6 @@ pub fn Catalog.new(take listed: List<Entry>) -> Catalog {
     has_drawer_numbers,
     search_keys,
   }
-}
-
-fn is_line_break(char: Char) -> Bool {
-  char is '\n' | '\r' | '\u{b}' | '\u{c}' | '\u{85}' | '\u{2028}' | '\u{2029}'
-}
-
-// Reads a host's list, which has an entry on each line.
-pub fn Catalog.from_list(text: Str) -> Catalog {
-  var entries = List<Entry>()
-  plain = text.trim_prefix("\u{feff}").replace("\r\n", "\n")
-  for index, line in unicode.split_where(plain, is_line_break) {
-    name = visible.with_single_spaces(line)
-
-    // These would all be drawn as the same mark.
-    if name.chars.any(char => char is '\u{0}'..='\u{1f}' | '\u{7f}'..='\u{9f}') {
-      fail ListError.control_character(index + 1)
-    }
-
-    entries.push(Entry { name })
-  }
-
-  Catalog.new(entries)
 }
 
 // Returns those of `items` whose names contain `query`, ignoring case and accents.

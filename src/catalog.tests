@@ -1,10 +1,11 @@
 import extra/tui
 import ./guest { Guest, flag }
+import ./host_list
 
-fn names(list: Str) -> List<Text> { Catalog.from_list(list).entries.map(entry => entry.name) }
+fn names(list: Str) -> List<Text> { host_list.parse(list).entries.map(entry => entry.name) }
 
 fn found(list: Str, query: Str) -> List<Text> {
-  catalog = Catalog.from_list(list)
+  catalog = host_list.parse(list)
   catalog.search(catalog.all_items(), query).map(item => catalog.entries[item].name)
 }
 
@@ -16,7 +17,7 @@ test "entries are sorted by their letters and by the value of their numbers" {
 }
 
 test "a list is shown in one order across alphabets and signs, without its twins" {
-  guest = Guest.new(Catalog.from_list("Євген\nЯків\n¡Three Amigos!\nZurich\nUs\nUS\n1.25\n1.5"))
+  guest = Guest.new(host_list.parse("Євген\nЯків\n¡Three Amigos!\nZurich\nUs\nUS\n1.25\n1.5"))
   expect guest.screen.contains("7 cards")
   expect guest.drawer_lines()
     == [["1.5", "1.25", "Us", "Zurich", "¡Three Amigos!", "Яків", "Євген"]]
@@ -69,25 +70,6 @@ test "a number ends at its last whole group, and another may begin there" {
     ["1234,567889", "1234,567,890", "1234,567891", "1235"],
   )
   expect names(in_order.reversed().join("\n")) == in_order
-}
-
-test "blank lines, spare blanks and a byte-order mark are dropped" {
-  expect names("\u{feff}fig\r\n\r\n \u{200b} \n  ice \t cream \r\n") == ["fig", "ice cream"]
-}
-
-test "a line may end in a bare carriage return" {
-  expect names("tea\ncoffee\rcocoa\n") == ["cocoa", "coffee", "tea"]
-  expect names("tea\rcoffee\r") == ["coffee", "tea"]
-}
-
-// These are all of Unicode's line breaks.
-const line_breaks = ["\n", "\r\n", "\r", "\u{b}", "\u{c}", "\u{85}", "\u{2028}", "\u{2029}"]
-
-test "each line is an entry, and counts as one line, however it ends" (picks: [u8; 4]) {
-  lines = List.filled_by(4, at => "entry {at}")
-  list = List.filled_by(4, at => "{lines[at]}{line_breaks[picks[at] % 8]}").join("")
-  expect names(list) == lines
-  expect names("{list}\x07") fails :control_character(5)
 }
 
 test "entries that read the same are one entry" {
@@ -229,16 +211,6 @@ test "ß counts as ss, but alphabets stay apart" {
   expect names("Weiß\nWeiss\nA\n\u{410}").sorted() == ["A", "Weiß", "\u{410}"]
 }
 
-test "a list that offers no choice is refused" {
-  expect names(each("", "\n\n", "fig", "fig\nFig\n")) fails :too_short
-}
-
-test "a control character is refused" {
-  expect names("fig\n\npe\x1b[2Jar") fails :control_character(3)
-  control = each('\u{0}', '\u{1b}', '\u{7f}', '\u{80}', '\u{9f}', '\u{1f}')
-  expect names("fig\npe{control}ar") fails :control_character(2)
-}
-
 test "a search ignores case and accents, and looks anywhere in a name" {
   list = "Éclair\nice cream\nclam"
   expect found(list, "") == ["clam", "Éclair", "ice cream"]
@@ -269,7 +241,7 @@ fn lookalike_names(catalog: Catalog, excerpt: Excerpt) -> List<Text> {
 test "an excerpt could be any name that has its parts, in any case and with any accents" {
   (flies, rings, lords) =
     ("THE LÖRD OF THE FLIES", "The Lord of the Rings", "The Lords of the Rings")
-  catalog = Catalog.from_list("{flies}\n{rings}\n{lords}\nThe Lord\nThe Lord…")
+  catalog = host_list.parse("{flies}\n{rings}\n{lords}\nThe Lord\nThe Lord…")
   expect lookalike_names(catalog, Excerpt { start: "The Lord" })
     == [flies, "The Lord", rings, lords, "The Lord…"]
   expect lookalike_names(catalog, Excerpt { start: "The Lord " }) == [flies, "The Lord", rings]
@@ -297,7 +269,7 @@ test "an excerpt's lookalikes are those that a look at every name finds" (
   dashes = "-".repeat(each(1, 18))
   names = halves.map(((first, last)) => "{spelled(first)}{dashes}{spelled(last)}")
     + ["One Flew Over the Cuckoo's Nest"]
-  catalog = Catalog.from_list(names.join("\n"))
+  catalog = host_list.parse(names.join("\n"))
   [start, middle, end] =
     parts.map(part => spelled(part.first_items(2))) else panic("there are three")
   expect lookalike_names(catalog, Excerpt { start, middle, end })
@@ -309,7 +281,7 @@ test "an excerpt's lookalikes are those that a look at every name finds" (
 
 test "an excerpt isn't compared with over a thousand long names" {
   count = each(1000, 1001)
-  catalog = Catalog.from_list(List.filled_by(count, at => "The long beginning {at}").join("\n"))
+  catalog = host_list.parse(List.filled_by(count, at => "The long beginning {at}").join("\n"))
   expect (catalog.lookalikes(Excerpt { start: "The long" }) is none) == (count == 1001)
   expect lookalike_names(catalog, Excerpt { start: "The long", end: " 7" })
     == ["The long beginning 7"]

@@ -1,5 +1,5 @@
-import ./catalog { Catalog }
 import ./guest { Guest, Window, down, page_down, page_up, right, up }
+import ./host_list
 
 // Changes Hebrew letters to Greek ones that sort the same way, and leaves out the stand-ins.
 fn in_greek(text: Str) -> Text {
@@ -17,8 +17,8 @@ test "right-to-left names are laid out and scrolled just like any others" (
 ) {
   names = List.filled_by(each(3, 40), at => "א{at}{" בגאב".repeat(lengths[at % 3] - 1)}")
   list = names.join("\n")
-  var hebrew = Guest.new(Catalog.from_list(list), seed, window.size())
-  var greek = Guest.new(Catalog.from_list(in_greek(list)), seed, window.size())
+  var hebrew = Guest.new(host_list.parse(list), seed, window.size())
+  var greek = Guest.new(host_list.parse(in_greek(list)), seed, window.size())
   scrolling = [down, page_down, page_down, up, page_up]
   for keys in ["", "\r", "\r1\r1", "\r1", "\r1", "\r1", "\r1", right] {
     for key in [keys][..] + scrolling {
@@ -34,7 +34,7 @@ test "right-to-left names are laid out and scrolled just like any others" (
 
 test "a right-to-left name can be read whole on its card" (window: Window) {
   words = List.filled_by(200, at => "א{at + 500}")
-  var guest = Guest.in_first_round(Catalog.from_list("{words.join(" ")}\nTea"), size: window.size())
+  var guest = Guest.in_first_round(host_list.parse("{words.join(" ")}\nTea"), size: window.size())
   var seen = ""
   _ = guest.play(:honest, (edit asked, _) => {
     asked.press("א\r")

@@ -3,6 +3,7 @@ import ./creatures { creatures }
 import ./guest {
   Guest, Memory, Window, coffee_and_tea, down, fewest_rows, numbers, page_down, page_up, right, up,
 }
+import ./host_list
 import ./lying { Lie, Plan, lies_in }
 
 // Plays at the harder setting, as far as "I have it."
@@ -148,7 +149,7 @@ test "the card has the entry's place in the catalog, its name and its note" {
 
 test "a host's entries are numbered as they're shown, and not as they were listed" {
   (number, name) = each((1, "Cider"), (2, "Cocoa"), (3, "Tea"))
-  var guest = Guest.new(Catalog.from_list("Tea\n\nCider\ntea\nCocoa"))
+  var guest = Guest.new(host_list.parse("Tea\n\nCider\ntea\nCocoa"))
   _ = play_harder(edit guest, name, :honest)
   guest.press("\r")
   expect guest.screen.contains("╭ No. {number} ─") and guest.screen.contains(" {name} ")
@@ -156,7 +157,7 @@ test "a host's entries are numbered as they're shown, and not as they were liste
 
 // Two entries that differ only in their last word.
 fn long_twins(start: [Text]) -> Catalog {
-  Catalog.from_list("{start.join(" ")} Morning\n{start.join(" ")} Evening")
+  host_list.parse("{start.join(" ")} Morning\n{start.join(" ")} Evening")
 }
 
 test "a long name can be read to its end, and leaves room for the ledger" {
@@ -191,7 +192,7 @@ fn endings_after_denial(list: Str, item: Size) -> List<Text> {
     if claimed == 1 { game.try_again(edit rng) }
   }
 
-  ledger_lines(Catalog.from_list(list), game, item).map(line => {
+  ledger_lines(host_list.parse(list), game, item).map(line => {
     text = line.map(run => run.text).join("")
     if text.starts_with("Round") {
       "{text[..7]} {text.words().list().last_items(2).join(" ")}"

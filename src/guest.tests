@@ -3,6 +3,7 @@ import extra/term_ui as ui
 import extra/tui
 import ./app { App }
 import ./catalog { Catalog }
+import ./host_list
 import ./lying { Plan }
 import ./view
 
@@ -32,7 +33,7 @@ pub fn fewest_rows(columns: Int) -> Int {
 }
 
 pub fn numbers(count: Int) -> Catalog {
-  Catalog.from_list(List.filled_by(count, at => "{at + 1}").join("\n"))
+  host_list.parse(List.filled_by(count, at => "{at + 1}").join("\n"))
 }
 
 // The flag of a region, such as "gbwls" for Wales.
@@ -42,7 +43,7 @@ pub fn flag(code: Str) -> Text {
 }
 
 // Two drawers are empty in each of its rounds.
-pub fn coffee_and_tea() -> Catalog { Catalog.from_list("Coffee\nTea") }
+pub fn coffee_and_tea() -> Catalog { host_list.parse("Coffee\nTea") }
 
 pub type Guest { pub app: App, pub session: ui.Session, pub screen: Text = "" }
 

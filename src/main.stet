@@ -10,6 +10,7 @@ import ./app { App }
 import ./catalog { Catalog }
 import ./creatures { creatures }
 import ./direction
+import ./host_list
 import ./view
 
 // Reads the mind of a guest who has chosen an item, even if she lies.
@@ -41,7 +42,7 @@ fn run_on_screen(edit app: App) -> ui.Ending {
 
 fn load_catalog(list: cli.File?) -> Catalog {
   file = list else return creatures()
-  Catalog.from_list(io.read_text(file.path()))
+  host_list.parse(io.read_text(file.path()))
 }
 
 fn main() -> u8 {

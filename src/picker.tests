@@ -1,8 +1,10 @@
+import ./host_list
+
 // Returns the marked name after these keys. A ~ stands for Backspace, a ! for Esc, and > and < move
 // the mark.
 fn marked_after(keys: Str) -> Text? {
   list = "Big Cafe\nCafé\nCafe\nIced Rosé\nIced Tea\nRosé\nTea"
-  var picker = Picker.new(Frozen.of(Catalog.from_list(list)))
+  var picker = Picker.new(Frozen.of(host_list.parse(list)))
   for key in keys.chars {
     match key {
       '~' => _ = picker.handle(:key(:backspace, :plain))

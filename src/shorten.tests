@@ -1,9 +1,10 @@
 import text_search
 import extra/tui
+import ./host_list
 
 // Returns how each of these names is shown, in a list of them all.
 fn shown(names: [Str], width: Size = 17) -> List<Text> {
-  catalog = Catalog.from_list("Tea\n{names.join("\n")}")
+  catalog = host_list.parse("Tea\n{names.join("\n")}")
   names.map(name => {
     item = catalog.entries.find_where(entry => entry.name == name) else panic("it's listed")
     name_within(catalog, item, width)
@@ -94,7 +95,7 @@ test "a shortened name fits its column, and could be no other name" (
 ) {
   (start, end) = (each("x", "Once upon a time, "), each("", ", a novel by X"))
   names = lists.map(pieces => "{start}{spelled(pieces)}{end}")
-  catalog = Catalog.from_list("Tea\n{names.join("\n")}")
+  catalog = host_list.parse("Tea\n{names.join("\n")}")
   for item, entry in catalog.entries {
     label = name_within(catalog, item, width)
     if label == entry.name { continue }

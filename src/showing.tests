@@ -5,6 +5,7 @@ import ./guest {
   Guest, Window, backspace, coffee_and_tea, down, escape, flag, left, numbers, page_down, page_up,
   paste, right, up,
 }
+import ./host_list
 
 // Plays until a card is drawn or none fits, whatever the screen has room for.
 fn at_ending(take catalog: Catalog, seed: Int = 0, size: (Int, Int) = (80, 24)) -> Guest {
@@ -95,7 +96,7 @@ test "digits are searched for, and showing the drawn card doesn't deny it" {
 }
 
 test "plain digits find raised, lowered and circled ones, and the exact spelling is marked" {
-  var guest = at_ending(Catalog.from_list("x²\nx₂\nx2\nAlien³\nRoom ④"))
+  var guest = at_ending(host_list.parse("x²\nx₂\nx2\nAlien³\nRoom ④"))
   (typed, matches, name) = each(
     ("x2", "3 matches", "x2"),
     ("x²", "3 matches", "x²"),
@@ -110,14 +111,14 @@ test "plain digits find raised, lowered and circled ones, and the exact spelling
 test "each of the Six Nations' flags is a card, and pasting one marks it" {
   flags: List<Text> = [flag("gbeng"), flag("gbsct"), flag("gbwls"), "🇮🇪", "🇫🇷", "🇮🇹"]
   count = each(6, 3)
-  var guest = at_ending(Catalog.from_list(flags[..count].join("\n")))
+  var guest = at_ending(host_list.parse(flags[..count].join("\n")))
   guest.press("{right}{paste(flag("gbwls"))}")
   expect guest.screen.contains("{count} cards") and guest.marked() == flag("gbwls")
   expect guest.plates() == ["Catalog · 1 match"]
 }
 
 test "a / that she types first isn't searched for, but a second or a pasted one is" {
-  var guest = at_ending(Catalog.from_list("/bin\n/home/usr\n/usr\n/usr/bin"))
+  var guest = at_ending(host_list.parse("/bin\n/home/usr\n/usr\n/usr/bin"))
   guest.press("{right}/usr")
   expect guest.query() == "usr" and guest.plates() == ["Catalog · 3 matches"]
   expect guest.marked() == "/home/usr"
@@ -184,7 +185,7 @@ test "the mark reaches every entry of a list that wraps, and a page skips none u
 ) {
   names = List.filled_by(20, entry => "e{entry}{" word".repeat(lengths[entry % 5] - 1)}")
   starts = List.filled_by(20, entry => "e{entry}")
-  var guest = at_ending(Catalog.from_list(names.join("\n")), size: window.size())
+  var guest = at_ending(host_list.parse(names.join("\n")), size: window.size())
   guest.press(right)
   for (key, expected) in [(down, starts), (up, starts.reversed())] {
     var marked = List<Text>()

@@ -3,6 +3,7 @@ import unicode
 import ./catalog { Catalog }
 import ./creatures { creatures }
 import ./guest { Guest, escape, page_down, right }
+import ./host_list
 import ./lying { lies_in }
 
 const queen = "The African Queen"
@@ -16,7 +17,7 @@ fn creatures_and(count: Size, titles: [Str]) -> List<Text> {
 
 fn mixed_list() -> List<Text> { creatures_and(45, [queen, orange, nest]) }
 
-fn listing(names: [Text]) -> Catalog { Catalog.from_list(names.join("\n")) }
+fn listing(names: [Text]) -> Catalog { host_list.parse(names.join("\n")) }
 
 // Returns what each drawer shows in two columns of this width, row by row. It checks that they're
 // straight, with a gap between them.

@@ -6,9 +6,10 @@ import ./guest {
   Guest, backspace, ctrl_h, ctrl_n, down, escape, fewest_rows, left, numbers, page_down, page_up,
   paste, up,
 }
+import ./host_list
 
 fn films() -> Catalog {
-  Catalog.from_list("1917\n300\nAlien\nApollo 13\nBrazil\nCasablanca\nDune\nHeat")
+  host_list.parse("1917\n300\nAlien\nApollo 13\nBrazil\nCasablanca\nDune\nHeat")
 }
 
 fn expect_round(guest: Guest, round: Int, query: Str) {
@@ -63,7 +64,7 @@ test "after Enter, another character or Esc goes back to searching" {
 }
 
 test "a digit answers at once if no entry has a drawer's number" {
-  (catalog, keys) = each((creatures(), "ot2"), (Catalog.from_list("Route 66\nArea 59\nTea"), "2"))
+  (catalog, keys) = each((creatures(), "ot2"), (host_list.parse("Route 66\nArea 59\nTea"), "2"))
   var guest = Guest.in_first_round(catalog)
   guest.press(keys)
   expect_round(guest, 2, "")
@@ -91,7 +92,7 @@ fn Name.text(self) -> Text { ([@first] + @rest).map(letter => letter.text()).joi
 type Arrival = first_round | after_answer | taken_back | new_game
 
 test "typing any entry's name leaves the game as it was" (names: [Name; 3], seed: Int) {
-  catalog = Catalog.from_list("tea\ncoffee\n{names.map(name => name.text()).join("\n")}")
+  catalog = host_list.parse("tea\ncoffee\n{names.map(name => name.text()).join("\n")}")
   keys = match each(Arrival.all) {
     :first_round => ""
     :after_answer => "t\r1"
@@ -110,21 +111,21 @@ test "typing any entry's name leaves the game as it was" (names: [Name; 3], seed
 }
 
 test "a character that isn't drawn is typed like any other" {
-  var guest = Guest.in_first_round(Catalog.from_list("9\n/\u{202a}"))
+  var guest = Guest.in_first_round(host_list.parse("9\n/\u{202a}"))
   guest.press("/\u{202a}")
   expect_round(guest, 1, "")
   expect guest.app.search.query == "\u{202a}"
 }
 
 test "a digit of another script counts, since it's found by typing ours" {
-  var guest = Guest.in_first_round(Catalog.from_list("Tea\nApollo １３"))
+  var guest = Guest.in_first_round(host_list.parse("Tea\nApollo １３"))
   guest.press("13")
   expect_round(guest, 1, "13")
   expect guest.words_shown() == ["Apollo"]
 }
 
 test "a lowered digit is found by typing a plain one, which gives no answer" (seed: Int) {
-  var guest = Guest.in_first_round(Catalog.from_list("H₂O\nCO₂\nNH₃\nCH₄"), seed)
+  var guest = Guest.in_first_round(host_list.parse("H₂O\nCO₂\nNH₃\nCH₄"), seed)
   guest.press("h2o")
   expect_round(guest, 1, "h2o")
   expect guest.words_shown() == ["H₂O"]
@@ -151,7 +152,7 @@ test "a numeral counts as its plain digits, in a search, in the order and as a k
   (row, first, step) = each(numerals)
   for at, numeral in row.char_list() {
     (name, value) = ("No {numeral}x", first + at * step)
-    catalog = Catalog.from_list("{name}\nTea")
+    catalog = host_list.parse("{name}\nTea")
     var guest = Guest.in_first_round(catalog)
     guest.press("no {value}x")
     expect_round(guest, 1, "no {value}x")
@@ -159,21 +160,21 @@ test "a numeral counts as its plain digits, in a search, in the order and as a k
     expect catalog.has_drawer_numbers == "{value}".chars.any(digit => digit is '1'..='4')
 
     in_order: List<Text> = ["No {value}w", name, "No {value}y", "No {value + 1}"]
-    listed = Catalog.from_list(in_order.reversed().join("\n")).entries
+    listed = host_list.parse(in_order.reversed().join("\n")).entries
     expect listed.map(entry => entry.name) == in_order
   }
 }
 
 test "so does a digit that's part of a sign" {
   (name, typed) = each(("90 ㎡", "90 m2"), ("⑶ Tea", "(3) tea"), ("⒉ Tea", "2. tea"))
-  var guest = Guest.in_first_round(Catalog.from_list("{name}\nCocoa"))
+  var guest = Guest.in_first_round(host_list.parse("{name}\nCocoa"))
   guest.press(typed)
   expect_round(guest, 1, typed)
   expect guest.screen.count("· 1 match ") == 1
 }
 
 test "words and fractions aren't digits" {
-  var guest = Guest.in_first_round(Catalog.from_list("Eleven\n½\n¾\n⅟\nⅣ"))
+  var guest = Guest.in_first_round(host_list.parse("Eleven\n½\n¾\n⅟\nⅣ"))
   guest.press("1")
   expect_round(guest, 2, "")
 }
@@ -198,7 +199,7 @@ test "after Enter, her search stays in view and scrolls, and a second Enter chan
 test "on the shortest terminal of each width, it says what a digit will do and how to answer" {
   columns = each(24..=81)
   var guest =
-    Guest.in_first_round(Catalog.from_list("a1\na2\na3"), size: (columns, fewest_rows(columns)))
+    Guest.in_first_round(host_list.parse("a1\na2\na3"), size: (columns, fewest_rows(columns)))
   while guest.screen.contains("Open the drawer") {
     for (keys, hint) in [
       ("", "Enter, then 1-4 open 0-9 search"),

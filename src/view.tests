@@ -1,6 +1,6 @@
-import ./catalog { Catalog }
 import ./creatures { creatures }
 import ./guest { Guest, backspace, ctrl_n, down, escape, left, numbers, page_down, paste, right }
+import ./host_list
 import ./lying { RoundNumber, lies_in }
 
 fn creature_names() -> List<Text> { creatures().entries.map(entry => entry.name) }
@@ -59,7 +59,7 @@ test "the ledger says which drawer she opened, and which she should have" {
 }
 
 test "it says so when nothing fits" {
-  var guest = Guest.in_first_round(Catalog.from_list("tea\ncoffee"))
+  var guest = Guest.in_first_round(host_list.parse("tea\ncoffee"))
   guest.open_all(["", ""])
   expect guest.screen.contains("you lied more than once")
   guest.press("\r")
@@ -79,7 +79,7 @@ type WayOut = give_up | see_it_through | stump_it
 
 test "the allowance carries over to the next game" {
   (keys, setting) = each(("", "once"), ("\t", "twice"), ("\t\t", "once"))
-  var guest = Guest.new(Catalog.from_list("tea\ncoffee"))
+  var guest = Guest.new(host_list.parse("tea\ncoffee"))
   guest.press("{keys}\r")
   match each(WayOut.all) {
     :give_up => guest.press("1{ctrl_n}")
@@ -119,7 +119,7 @@ test "scrolling reaches every entry of a long list, in just one drawer" {
 
 test "long names aren't cut short" {
   start = "The Curious Incident of the Dog in the"
-  var guest = Guest.in_first_round(Catalog.from_list("{start} Morning\n{start} Evening"))
+  var guest = Guest.in_first_round(host_list.parse("{start} Morning\n{start} Evening"))
   expect guest.find("Morning") != guest.find("Evening")
 }
 
@@ -151,7 +151,7 @@ test "in a list with digits, they're typed until Enter" {
 
 test "one name with any drawer's number is enough for digits to be typed" {
   name = "Apollo {each(1..=4)}"
-  var guest = Guest.in_first_round(Catalog.from_list("Gemini\n{name}"))
+  var guest = Guest.in_first_round(host_list.parse("Gemini\n{name}"))
   expect guest.screen.contains("Enter, then 1-4 open") and guest.screen.contains("0-9 search")
   guest.press(name)
   expect guest.screen.contains("Round 1 ·") and guest.screen.contains("Search: {name}")
@@ -258,7 +258,7 @@ test "the Catalog says something new in each of the first four rounds" (seed: In
 }
 
 test "a guest is accused only once she has lied" (seed: Int) {
-  var guest = Guest.new(Catalog.from_list("tea\ncoffee"), seed)
+  var guest = Guest.new(host_list.parse("tea\ncoffee"), seed)
   guest.press("\t\r")
   guest.press("{guest.find("tea")}")
   expect guest.screen.contains("I can almost read the card.")
@@ -281,7 +281,7 @@ type Keystroke =
 
 test "no keys break a screen of any size" (keys: List<Keystroke>, columns: u8, rows: u8) {
   size = (Int(columns), Int(rows) / 4)
-  var guest = Guest.new(Catalog.from_list("tea\n烏龍茶 2\na very long drink indeed"), size: size)
+  var guest = Guest.new(host_list.parse("tea\n烏龍茶 2\na very long drink indeed"), size: size)
   for key in keys {
     guest.press(match key {
       :digit(drawer) => "{drawer.number}"
@@ -328,7 +328,7 @@ test "the line above the hints says what she can type, on each screen that has a
     ("Apollo 13\nGemini", "Gemini", digits, "Now press the drawer's number."),
     ("Coffee\nTea", "Tea", letters, letters),
   )
-  var guest = Guest.new(Catalog.from_list(list))
+  var guest = Guest.new(host_list.parse(list))
   expect invitation(guest) == at_first
   guest.press("\r")
   expect invitation(guest) == at_first
