@@ -6,6 +6,7 @@ import ./drawers { Deal, Drawer }
 import ./game { Allowance, Game, Round, retries }
 import ./picker { Picker }
 import ./search { Search }
+import ./shorten { Shortener }
 
 pub type Scene = choosing | playing(Frozen<Game>)
 
@@ -17,6 +18,7 @@ data Snapshot { game: Frozen<Game>, revealed: Reveal }
 
 pub type App {
   pub readonly catalog: Frozen<Catalog>,
+  pub readonly shortener: Frozen<Shortener>,
   pub readonly allowance: Allowance = 1,
   pub readonly scene: Scene = :choosing,
   pub readonly revealed: Reveal = :nothing_yet,
@@ -33,6 +35,7 @@ pub type App {
   }
   claim every before in @earlier { is_set_up(before.game, @catalog.entries.size, @allowance) }
   claim if @scene is :playing(game) { led_to(@earlier, game) }
+  claim identical(@shortener.catalog, @catalog)
 
 spec fn is_set_up(game: Game, item_count: Int, allowance: Int) -> Bool {
   game.spare_lies.size == item_count and game.allowance == allowance + retries(game.moves)
@@ -52,7 +55,8 @@ spec fn led_to(earlier: [Snapshot], game: Game) -> Bool {
 pub fn App.new(take catalog: Catalog, seed: i128) -> App {
   claim result.scene is :choosing and result.allowance == 1
 
-  App { catalog: Frozen.of(catalog), rng: random.new(seed) }
+  frozen = Frozen.of(catalog)
+  App { catalog: frozen, shortener: Frozen.of(Shortener.new(frozen)), rng: random.new(seed) }
 }
 
 pub fn App.switch_allowance(edit self) {

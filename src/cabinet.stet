@@ -4,7 +4,7 @@ import extra/term_ui as ui
 import extra/tui { Frame, Run, Style }
 import ./catalog { Catalog }
 import ./direction
-import ./shorten
+import ./shorten { Shortener }
 
 const mark_width = 2
 
@@ -71,12 +71,12 @@ fn Grid.positions(self, row: Size, count: Size) -> List<Int> {
   cells.filter(position => position < count)
 }
 
-// Draws the drawers two abreast. They scroll together.
-pub fn show(catalog: Catalog, fronts: [Front], may_shorten: Bool = false) {
+// Draws the drawers two abreast. They scroll together. With no `shortener`, every name is whole.
+pub fn show(catalog: Catalog, fronts: [Front], shortener: Frozen<Shortener>? = none) {
   lists = fronts.map(front => front.id)
   scroll_with_arrows(lists)
   ui.with_size((width, height) => {
-    shortens = may_shorten and width >= min_columns_to_shorten
+    allowed = if width >= min_columns_to_shorten { shortener } else { none }
 
     // A page is a row less than the shortest drawer has between its two edges.
     page = max(height / fronts.size.ceil_div(2) - 3, 1)
@@ -86,11 +86,7 @@ pub fn show(catalog: Catalog, fronts: [Front], may_shorten: Bool = false) {
     for pair in fronts.chunks(2) {
       ui.row(height: :fill, () => {
         for front in pair {
-          drawer(
-            front,
-            margin: 0,
-            (columns, rows) => names(catalog, front, columns, rows, shortens),
-          )
+          drawer(front, margin: 0, (columns, rows) => names(catalog, front, columns, rows, allowed))
         }
       })
     }
@@ -223,14 +219,16 @@ fn side(width: Size, style: Style) {
   })
 }
 
-fn names(catalog: Catalog, front: Front, width: Size, height: Size, shortens: Bool) {
+fn names(catalog: Catalog, front: Front, width: Size, height: Size, shortener: Frozen<Shortener>?) {
   // Each name comes after a space, which takes the first column. The last is left for a scrollbar.
   room: Size = max(width - 2, 0)
   grid = Grid.new(front.items.size, catalog.widest_name, room, height)
   halves = Grid.in_two(front.items.size, room, height)
   needs_one_column = catalog.widest_name >= halves.cell_width
-  if shortens and needs_one_column and not fits_one_column(catalog, front.items, room, height) {
-    shortened_names(catalog, front, halves)
+  if shortener is some(allowed)
+      and needs_one_column
+      and not fits_one_column(catalog, front.items, room, height) {
+    shortened_names(allowed, front, halves)
     return
   }
 
@@ -252,11 +250,11 @@ fn fits_one_column(catalog: Catalog, items: [Size], width: Size, height: Size) -
     or items.sum(item => wrapped_rows(catalog.entries[item].name, width)) <= height
 }
 
-fn shortened_names(catalog: Catalog, front: Front, grid: Grid) {
+fn shortened_names(shortener: Shortener, front: Front, grid: Grid) {
   width: Size = grid.cell_width - 1
   ui.scroll_list(front.id, grid.rows, takes_focus: false, row => ui.row(() => {
     for at in grid.positions(row, front.items.size) {
-      name = shorten.name_within(catalog, front.items[at], width)
+      name = shortener.name_within(front.items[at], width)
       ui.column(width: :fixed(grid.cell_width), () => {
         if tui.display_width(name) <= width {
           ui.label(direction.after_space(name))

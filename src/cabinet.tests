@@ -164,9 +164,10 @@ test "names in wide letters all fit, and line up" {
 fn drawer_lines(catalog: Catalog, size: (Int, Int), may_shorten: Bool) -> List<Text> {
   full = Front { id: "full", label: "1", style: Style {}, items: catalog.all_items() }
   fronts = [full, Front { ..full, id: "empty", items: [] }]
+  shortener = if may_shorten { some(Frozen.of(Shortener.new(Frozen.of(catalog)))) } else { none }
   var session = ui.Session.new(size)
   frame = session.render((edit provider) => with ui.View = edit provider {
-    show(catalog, fronts, may_shorten)
+    show(catalog, fronts, shortener)
   })
 
   frame.text().lines().filter_map(line => line.split_text("│").get(1).map(inside => Text(inside)))

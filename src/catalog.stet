@@ -1,4 +1,4 @@
-// The items that a guest chooses among, in the order that they're shown.
+// The items that a guest chooses among, in the order that they're shown, and the search for one.
 import unicode
 import ./drawers { Drawer }
 import ./name_keys { entry_key, loosened, search_key, sort_key }
@@ -10,9 +10,7 @@ pub type Catalog {
   pub readonly entries: List<Entry>,
   pub readonly widest_name: Size,         // in columns
   pub readonly has_drawer_numbers: Bool,  // whether a name contains the key that opens a drawer
-  search_keys: List<Text>,
-  long: Index,   // the items that may be shortened
-  short: Index,  // the rest, or nothing if there's no long item to be taken for one
+  pub readonly search_keys: List<Text>,
 } where entries.size >= 2 and search_keys.size == entries.size
   claim every item, entry in @entries { @search_keys[item] == search_key(entry.name) }
   // The same again, with the step between spelled out, which keeps the proofs of searching quick.
@@ -25,24 +23,7 @@ pub type Catalog {
     every char in key.chars { Drawer.of_key(char) is none }
   }
 
-// What's left of a shortened name. Only the start is always there.
-pub data Excerpt { start: Text, middle: Text = "", end: Text = "" }
-
-// Items in the order of their search keys, and again with each key read backward.
-data Index { by_start: List<Size>, by_end: List<Size> }
-
-// A name of this width fits any column, so it's never shortened.
-const short_width = 17
-
-// The most long names that one excerpt is compared with, so that a huge list is quick to draw.
-const max_compared = 1000
-
 pub data TooFewEntries {}
-
-// Whether a guest might see this name with a … in it.
-fn is_long(name: Str) -> Bool {
-  unicode.display_width(name) > short_width or name.contains("…")
-}
 
 // Whether she may need this character for some name, as it's listed or as a search reads it.
 pub spec fn Catalog.needs_typing(self, char: Char) -> Bool {
@@ -83,17 +64,7 @@ pub fn Catalog.new(take listed: List<Entry>) -> Catalog {
   has_drawer_numbers =
     entries.any(entry => has_drawer_key(entry.name)) or search_keys.any(key => has_drawer_key(key))
 
-  items = List.filled_by(entries.size, item => Size(item))
-  long = items.filter(item => is_long(entries[item].name))
-  short = items.filter(item => not long.is_empty() and not is_long(entries[item].name))
-  Catalog {
-    long: Index.new(long, search_keys),
-    short: Index.new(short, search_keys),
-    entries,
-    widest_name,
-    has_drawer_numbers,
-    search_keys,
-  }
+  Catalog { entries, widest_name, has_drawer_numbers, search_keys }
 }
 
 // Returns those of `items` whose names contain `query`, ignoring case and accents.
@@ -141,57 +112,6 @@ pub fn Catalog.find_spelled(self, items: [Size], query: Str) -> Size? {
   })
 
   exact else items.find_where(item => @search_keys[item] == wanted)
-}
-
-// Returns the items that a guest could take this excerpt for, ignoring case and accents. It's none
-// if too many long names begin like it, and too many end like it, to look through them.
-pub fn Catalog.lookalikes(self, excerpt: Excerpt) -> List<Size>? {
-  // The bars keep a space beside a cut, which a key would drop.
-  wanted = Excerpt {
-    start: search_key("{excerpt.start}|").trim_suffix("|"),
-    middle: search_key("|{excerpt.middle}|").trim_prefix("|").trim_suffix("|"),
-    end: search_key("|{excerpt.end}").trim_prefix("|"),
-  }
-
-  long = @long.candidates(wanted, @search_keys)
-  if long.size > max_compared { return none }
-  short = @short.candidates(wanted, @search_keys)
-  long.filter(item => wanted.fits(@search_keys[item]))
-    + short.filter(item => wanted.fits(@search_keys[item]))
-}
-
-// A space before a … looks just like the end of a name.
-fn Excerpt.fits(self, key: Str) -> Bool {
-  (key.contains(@middle) or key.ends_with(@middle.trim_end()))
-    and (key.starts_with(@start) or key == @start.trim_end())
-    and key.ends_with(@end)
-}
-
-fn Index.new(items: [Size], keys: [Text]) -> Index {
-  Index {
-    by_start: items.sorted_by(item => keys[item][..]),
-    by_end: items.sorted_by(item => keys[item].bytes.reversed()),
-  }
-}
-
-// Returns the items that begin like the excerpt, or those that end like it if they're fewer.
-fn Index.candidates(self, wanted: Excerpt, keys: [Text]) -> [Size] {
-  size = wanted.start.size
-  same_start = equal_range(@by_start, copy wanted.start.bytes, item => {
-    copy concat([keys[item].bytes.first_items(size), " "]).first_items(size)
-  })
-
-  same_end = equal_range(@by_end, wanted.end.bytes.reversed(), item => {
-    keys[item].bytes.last_items(wanted.end.size).reversed()
-  })
-
-  if same_start.size <= same_end.size { same_start } else { same_end }
-}
-
-// Returns the items whose `part` is `wanted`. They have to be in the order of their parts.
-fn equal_range(items: [Size], take wanted: List<u8>, part: fn(Size) -> List<u8>) -> [Size] {
-  rest = items[items.partition_point(item => part(item) < wanted)..]
-  rest[..rest.partition_point(item => part(item) == wanted)]
 }
 
 pub fn Catalog.all_items(self) -> List<Size> {

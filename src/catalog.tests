@@ -232,57 +232,3 @@ test "every entry is found by its own name" (extra: Text) {
   catalog = Catalog.new([Entry { name: "a" }, Entry { name: "b" }, Entry { name: extra }])
   for item, entry in catalog.entries { expect catalog.search([item], entry.name) == [item] }
 }
-
-fn lookalike_names(catalog: Catalog, excerpt: Excerpt) -> List<Text> {
-  items = catalog.lookalikes(excerpt) else panic("the list is small")
-  items.map(item => catalog.entries[item].name).sorted()
-}
-
-test "an excerpt could be any name that has its parts, in any case and with any accents" {
-  (flies, rings, lords) =
-    ("THE LÖRD OF THE FLIES", "The Lord of the Rings", "The Lords of the Rings")
-  catalog = host_list.parse("{flies}\n{rings}\n{lords}\nThe Lord\nThe Lord…")
-  expect lookalike_names(catalog, Excerpt { start: "The Lord" })
-    == [flies, "The Lord", rings, lords, "The Lord…"]
-  expect lookalike_names(catalog, Excerpt { start: "The Lord " }) == [flies, "The Lord", rings]
-  expect lookalike_names(catalog, Excerpt { start: "The Lord", end: "Rings" }) == [rings, lords]
-  expect lookalike_names(catalog, Excerpt { start: "The Lord", middle: " Fl" }) == [flies]
-  expect lookalike_names(catalog, Excerpt { start: "The Lord", middle: " Flies " }) == [flies]
-  expect lookalike_names(catalog, Excerpt { start: "The Lord", middle: " li" }).is_empty()
-}
-
-// With so few pieces, names often begin or end alike. The numbers aren't listed in their bytes'
-// order.
-table Piece | text: Str {
-  two       | "2"
-  ten       | "10"
-  letter    | "a"
-  wide      | "茶"
-}
-
-fn spelled(pieces: [Piece]) -> Text { pieces.map(piece => piece.text).join("") }
-
-test "an excerpt's lookalikes are those that a look at every name finds" (
-  halves: [(List<Piece>, List<Piece>); 12],
-  parts: [List<Piece>; 3],
-) {
-  dashes = "-".repeat(each(1, 18))
-  names = halves.map(((first, last)) => "{spelled(first)}{dashes}{spelled(last)}")
-    + ["One Flew Over the Cuckoo's Nest"]
-  catalog = host_list.parse(names.join("\n"))
-  [start, middle, end] =
-    parts.map(part => spelled(part.first_items(2))) else panic("there are three")
-  expect lookalike_names(catalog, Excerpt { start, middle, end })
-    == Set.of(names)
-      .keys()
-      .filter(name => name.starts_with(start) and name.contains(middle) and name.ends_with(end))
-      .sorted()
-}
-
-test "an excerpt isn't compared with over a thousand long names" {
-  count = each(1000, 1001)
-  catalog = host_list.parse(List.filled_by(count, at => "The long beginning {at}").join("\n"))
-  expect (catalog.lookalikes(Excerpt { start: "The long" }) is none) == (count == 1001)
-  expect lookalike_names(catalog, Excerpt { start: "The long", end: " 7" })
-    == ["The long beginning 7"]
-}

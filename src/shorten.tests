@@ -2,12 +2,15 @@ import text_search
 import extra/tui
 import ./host_list
 
+fn shortener_for(list: Str) -> Shortener { Shortener.new(Frozen.of(host_list.parse(list))) }
+
 // Returns how each of these names is shown, in a list of them all.
 fn shown(names: [Str], width: Size = 17) -> List<Text> {
-  catalog = host_list.parse("Tea\n{names.join("\n")}")
+  shortener = shortener_for("Tea\n{names.join("\n")}")
   names.map(name => {
-    item = catalog.entries.find_where(entry => entry.name == name) else panic("it's listed")
-    name_within(catalog, item, width)
+    item =
+      shortener.catalog.entries.find_where(entry => entry.name == name) else panic("it's listed")
+    shortener.name_within(item, width)
   })
 }
 
@@ -95,13 +98,13 @@ test "a shortened name fits its column, and could be no other name" (
 ) {
   (start, end) = (each("x", "Once upon a time, "), each("", ", a novel by X"))
   names = lists.map(pieces => "{start}{spelled(pieces)}{end}")
-  catalog = host_list.parse("Tea\n{names.join("\n")}")
-  for item, entry in catalog.entries {
-    label = name_within(catalog, item, width)
+  shortener = shortener_for("Tea\n{names.join("\n")}")
+  for item, entry in shortener.catalog.entries {
+    label = shortener.name_within(item, width)
     if label == entry.name { continue }
     expect tui.display_width(label) <= width < tui.display_width(entry.name)
     expect tui.display_width(label.cut_text("…").0) >= 7
-    expect catalog.entries.filter(other => could_be(label, other.name)) == [entry]
+    expect shortener.catalog.entries.filter(other => could_be(label, other.name)) == [entry]
 
     characters = unicode.graphemes(entry.name).list()
     expect unicode.graphemes(label).all(character => character == "…" or characters.has(character))
@@ -127,4 +130,58 @@ test "a title reads differently beside another name just if it could be taken fo
       expect label == alone or could_be(text_search.fold(alone), text_search.fold(other))
     }
   }
+}
+
+fn lookalike_names(shortener: Shortener, excerpt: Excerpt) -> List<Text> {
+  items = shortener.lookalikes(excerpt) else panic("the list is small")
+  items.map(item => shortener.catalog.entries[item].name).sorted()
+}
+
+test "an excerpt could be any name that has its parts, in any case and with any accents" {
+  (flies, rings, lords) =
+    ("THE LÖRD OF THE FLIES", "The Lord of the Rings", "The Lords of the Rings")
+  shortener = shortener_for("{flies}\n{rings}\n{lords}\nThe Lord\nThe Lord…")
+  expect lookalike_names(shortener, Excerpt { start: "The Lord" })
+    == [flies, "The Lord", rings, lords, "The Lord…"]
+  expect lookalike_names(shortener, Excerpt { start: "The Lord " }) == [flies, "The Lord", rings]
+  expect lookalike_names(shortener, Excerpt { start: "The Lord", end: "Rings" }) == [rings, lords]
+  expect lookalike_names(shortener, Excerpt { start: "The Lord", middle: " Fl" }) == [flies]
+  expect lookalike_names(shortener, Excerpt { start: "The Lord", middle: " Flies " }) == [flies]
+  expect lookalike_names(shortener, Excerpt { start: "The Lord", middle: " li" }).is_empty()
+}
+
+// With so few scraps, names often begin or end alike. The numbers aren't listed in their bytes'
+// order.
+table Scrap | text: Str {
+  two       | "2"
+  ten       | "10"
+  letter    | "a"
+  wide      | "茶"
+}
+
+fn joined(scraps: [Scrap]) -> Text { scraps.map(scrap => scrap.text).join("") }
+
+test "an excerpt's lookalikes are those that a look at every name finds" (
+  halves: [(List<Scrap>, List<Scrap>); 12],
+  parts: [List<Scrap>; 3],
+) {
+  dashes = "-".repeat(each(1, 18))
+  names = halves.map(((first, last)) => "{joined(first)}{dashes}{joined(last)}")
+    + ["One Flew Over the Cuckoo's Nest"]
+  shortener = shortener_for(names.join("\n"))
+  [start, middle, end] =
+    parts.map(part => joined(part.first_items(2))) else panic("there are three")
+  expect lookalike_names(shortener, Excerpt { start, middle, end })
+    == Set.of(names)
+      .keys()
+      .filter(name => name.starts_with(start) and name.contains(middle) and name.ends_with(end))
+      .sorted()
+}
+
+test "an excerpt isn't compared with over a thousand long names" {
+  count = each(1000, 1001)
+  shortener = shortener_for(List.filled_by(count, at => "The long beginning {at}").join("\n"))
+  expect (shortener.lookalikes(Excerpt { start: "The long" }) is none) == (count == 1001)
+  expect lookalike_names(shortener, Excerpt { start: "The long", end: " 7" })
+    == ["The long beginning 7"]
 }

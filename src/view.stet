@@ -141,7 +141,7 @@ fn asking(edit app: App, game: Game, deal: Deal) {
       }
     })
 
-    cabinet.show(app.catalog, fronts, may_shorten: true)
+    cabinet.show(app.catalog, fronts, app.shortener)
     search_line(app.search, prompt(app))
   })
 
