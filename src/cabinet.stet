@@ -167,7 +167,9 @@ fn wrapped_rows(name: Str, width: Size) -> Size {
 
 fn marked_name(catalog: Catalog, front: Front, at: Size, is_marked: Bool, wraps: Bool) {
   bullet = Run { text: if is_marked { "►" } else if wraps { "•" } else { " " }, style: front.style }
-  ui.row(() => bulleted(bullet, catalog.entries[front.items[at]].name, Style { bold: is_marked }))
+  ui.row(() => direction.bulleted(bullet, catalog.entries[front.items[at]].name, Style {
+    bold: is_marked,
+  }))
 }
 
 // A list that's alone on the screen needs only this, since it takes PgUp and PgDn by itself.
@@ -237,7 +239,7 @@ fn names(catalog: Catalog, front: Front, width: Size, height: Size, shortener: F
     if catalog.widest_name > room {
       wrapped_name(shown.join(""), front.style)
     } else {
-      cells = shown.map(name => unicode.pad_end(direction.after_space(name), grid.cell_width))
+      cells = shown.map(name => unicode.pad_end(direction.after(" ", name), grid.cell_width))
       ui.label(cells.join("").trim_end())
     }
   })
@@ -257,7 +259,7 @@ fn shortened_names(shortener: Shortener, front: Front, grid: Grid) {
       name = shortener.name_within(front.items[at], width)
       ui.column(width: :fixed(grid.cell_width), () => {
         if tui.display_width(name) <= width {
-          ui.label(direction.after_space(name))
+          ui.label(direction.after(" ", name))
         } else {
           wrapped_name(name, front.style)
         }
@@ -270,14 +272,8 @@ fn shortened_names(shortener: Shortener, front: Front, grid: Grid) {
 fn wrapped_name(name: Str, style: Style) {
   ui.row(() => {
     ui.label(" ")
-    bulleted(Run { text: "•", style }, name, Style {})
+    direction.bulleted(Run { text: "•", style }, name, Style {})
   })
-}
-
-// Fills the rest of a row with the bullet, a space and the name.
-fn bulleted(bullet: Run, name: Str, style: Style) {
-  ui.label(if direction.is_indented(name) { bullet.text } else { "{bullet.text} " }, bullet.style)
-  direction.paragraph(name, style, width: :fill)
 }
 
 test "a grid has a place for each name" (count: u8, widest: u8, width: u8, height: u8) {

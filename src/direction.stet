@@ -3,7 +3,8 @@
 //
 // Unicode's isolates do the job, but term_ui leaves them out of what it draws. So the view has an
 // invisible stand-in for each, and `Isolating` swaps those on their way to the terminal. Like the
-// marks themselves, a stand-in needs a cell before it to carry it, so a name comes with a space.
+// marks themselves, a stand-in needs a cell before it to carry it. So each function here draws a
+// name together with what comes before it.
 import screen_io { ScreenIo }
 import unicode
 import extra/term_ui as ui
@@ -57,30 +58,44 @@ fn trimmed(text: Str) -> Text {
 
 fn isolated(text: Str, opening: Mark) -> Text {
   inside = trimmed(inert(text))
-  if inside.is_empty() { return " " }
-  " {opening.stand_in}{inside}{Mark.end.stand_in}"
+  if inside.is_empty() { return "" }
+  "{opening.stand_in}{inside}{Mark.end.stand_in}"
 }
 
-// Returns a space and then the name, to be drawn on one row.
-pub fn after_space(name: Str) -> Text {
-  opening = opening_mark(name) else return " {inert(name)}"
-  isolated(name, opening)
+// Returns `lead` and then the name, to be drawn on one row. The lead's last space carries the mark.
+pub fn after(lead: Str, name: Str) -> Text {
+  require lead.ends_with(" ")
+
+  opening = opening_mark(name) else return "{lead}{inert(name)}"
+  "{lead}{isolated(name, opening)}"
 }
 
-// Whether `paragraph` begins each row of this name with a space.
-pub fn is_indented(name: Str) -> Bool { opening_mark(name) is not none }
-
-// Draws a name that wraps.
-pub fn paragraph(name: Str, style: Style, align: ui.Align = :left, width: ui.Length = :auto) {
-  opening = opening_mark(name) else {
-    ui.text(inert(name), style, align, width)
-    return
+// Fills the rest of a row with the bullet, a space and the name, which wraps below its own start.
+pub fn bulleted(bullet: Run, name: Str, style: Style) {
+  if opening_mark(name) is some(opening) {
+    ui.label(bullet.text, bullet.style)
+    indented_rows(name, opening, style, :left)
+  } else {
+    ui.label("{bullet.text} ", bullet.style)
+    ui.text(inert(name), style, width: :fill)
   }
+}
 
-  // A terminal reorders each row by itself, so each is isolated, in the whole name's direction.
+// Draws a name that wraps, with each row in the middle of the width, to within a column.
+pub fn centered(name: Str, style: Style) {
+  if opening_mark(name) is some(opening) {
+    indented_rows(name, opening, style, :center)
+  } else {
+    ui.text(inert(name), style, align: :center)
+  }
+}
+
+// A terminal reorders each row by itself, so each is isolated, in the whole name's direction, after
+// a space of its own.
+fn indented_rows(name: Str, opening: Mark, style: Style, align: ui.Align) {
   ui.with_size(height: :fit, (columns, _) => {
     rows = tui.wrap([Run { text: name }], max(columns - 1, 1))
-    lines = rows.map(runs => isolated(runs.map(run => run.text).join(""), opening))
+    lines = rows.map(runs => " {isolated(runs.map(run => run.text).join(""), opening)}")
     ui.text(lines.join("\n"), style, align)
   })
 }

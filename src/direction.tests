@@ -47,7 +47,7 @@ test "a right-to-left name can be read whole on its card" (window: Window) {
 }
 
 fn sent(name: Str) -> Text {
-  label = after_space(name)
+  label = after(" ", name)
   var frame = tui.Frame.new((tui.display_width(label), 1))
   frame.put(0, 0, label, Style {})
   with_marks(frame.text())

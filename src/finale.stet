@@ -38,7 +38,7 @@ pub fn card_and_ledger(catalog: Catalog, game: Game, item: Size) {
 fn card(entry: Entry, item: Size) {
   ui.panel("No. {item + 1}", padding: (1, 0), border_style: look.brass, () => {
     ui.label("")
-    direction.paragraph(entry.name, look.brass, align: :center)
+    direction.centered(entry.name, look.brass)
     if not entry.note.is_empty() {
       ui.text(entry.note, style: Style { italic: true }, align: :center)
     }
@@ -124,7 +124,7 @@ fn ledger_line(catalog: Catalog, game: Game, at: Size, item: Size) -> List<Run>?
 }
 
 fn denial_line(denied: Entry, is_hers: Bool, accusation: Str) -> Run {
-  start = "You denied{direction.after_space(tui.truncate(denied.name, denied_name_width))}"
+  start = direction.after("You denied ", tui.truncate(denied.name, denied_name_width))
   if is_hers {
     Run { text: "{start}, but it was yours. {accusation}", style: accusing }
   } else {

@@ -185,7 +185,7 @@ fn with_matches(label: Str, search: Search, count: Size) -> Text {
 fn search_line(search: Search, invitation: Str) {
   if search.is_active() {
     cursor = if search.mode is :typing { "▏" } else { "" }
-    ui.label(" Search:{direction.after_space("{search.query}{cursor}")}")
+    ui.label(direction.after(" Search: ", "{search.query}{cursor}"))
   } else {
     ui.label(" {invitation}", style: look.muted)
   }
