@@ -6,13 +6,32 @@ import ./catalog { Catalog }
 import ./direction
 import ./shorten { Shortener }
 
-const mark_width = 2
+// Across a drawer there's an edge, a margin, the room for names, a scrollbar and another edge.
+const edge_width = 1
+const margin = " "
+const scrollbar_width = 1
+
+const mark_width = 2  // of a bullet or a mark, and the space after it
 
 // A narrower terminal never shortens names.
 const min_columns_to_shorten = 80
 
 // One drawer on the screen. It scrolls back to its top when its `id` changes.
 pub data Front { id: Text, label: Text, style: Style, items: List<Size> }
+
+fn Front.name(self, at: Int, catalog: Catalog) -> Str { catalog.entries[@items[at]].name }
+
+// What a drawer has for its names.
+data Room { width: Size, height: Size }
+
+fn Room.between_edges(columns: Size, rows: Size) -> Room {
+  Room { width: max(columns - margin.size - scrollbar_width, 0), height: rows }
+}
+
+// Returns how many rows a name takes after its bullet or mark.
+fn Room.wrapped_rows(self, name: Str) -> Size {
+  tui.wrap([Run { text: name }], max(@width - mark_width, 1)).size
+}
 
 // Where the names go in a drawer. They read downward if they all fit. Otherwise they read across,
 // so that scrolling goes through them in order.
@@ -40,6 +59,9 @@ fn Grid.in_two(count: Size, width: Size, height: Size) -> Grid {
   rows = count.ceil_div(2)
   Grid { columns: 2, rows, cell_width: (width + 1) / 2, reads_down: rows <= height }
 }
+
+// Each cell begins with a margin.
+fn Grid.name_width(self) -> Int { @cell_width - margin.size }
 
 spec fn Grid.row_of(self, position: Int) -> Int {
   if @reads_down { position % max(@rows, 1) } else { position / max(@columns, 1) }
@@ -85,9 +107,7 @@ pub fn show(catalog: Catalog, fronts: [Front], shortener: Frozen<Shortener>? = n
 
     for pair in fronts.chunks(2) {
       ui.row(height: :fill, () => {
-        for front in pair {
-          drawer(front, margin: 0, (columns, rows) => names(catalog, front, columns, rows, allowed))
-        }
+        for front in pair { drawer(front, room => names(catalog, front, room, allowed)) }
       })
     }
   })
@@ -96,80 +116,69 @@ pub fn show(catalog: Catalog, fronts: [Front], shortener: Frozen<Shortener>? = n
 // Draws one drawer, with the name at position `mark` marked and in view. When a key asks to move
 // the mark, it calls `move_mark` with the distance.
 pub fn show_marked(catalog: Catalog, front: Front, mark: Size, move_mark: fn(Int)) {
-  drawer(front, margin: 1, (width, height) => {
-    count = front.items.size
-    grid = Grid.new(count, catalog.widest_name + mark_width, width, height)
-    wraps = catalog.widest_name + mark_width >= width  // The last column is left for a scrollbar.
-    all_fit = grid.reads_down and not wraps
+  drawer(front, room => ui.row(height: :fill, () => {
+    ui.label(margin)
+    ui.column(width: :fill, () => marked_names(catalog, front, room, mark, move_mark))
+  }))
+}
 
-    _ = ui.visible_items(front.id)  // This keeps the scrollbar up to date, as below.
-    for (arrow, page, step) in [(tui.Key.down, tui.Key.page_down, 1), (:up, :page_up, -1)] {
-      if ui.is_pressed(arrow) { move_mark(step) }
-      if ui.is_pressed(page) {
-        names_passed = if all_fit {
-          count
-        } else {
-          page_size(catalog, front, mark, step, width, height)
+fn marked_names(catalog: Catalog, front: Front, room: Room, mark: Size, move_mark: fn(Int)) {
+  count = front.items.size
+  widest = catalog.widest_name + mark_width
+  wraps = widest > room.width
+
+  // The grid is used only if nothing scrolls, so it has the scrollbar's column too.
+  grid = Grid.new(count, widest, room.width + scrollbar_width, room.height)
+  all_fit = grid.reads_down and not wraps
+
+  _ = ui.visible_items(front.id)  // This keeps the scrollbar up to date, as below.
+  for (arrow, page, step) in [(tui.Key.down, tui.Key.page_down, 1), (:up, :page_up, -1)] {
+    if ui.is_pressed(arrow) { move_mark(step) }
+    if ui.is_pressed(page) {
+      names_passed = if all_fit { count } else { page_size(catalog, front, mark, step, room) }
+      move_mark(step * names_passed)
+    }
+  }
+
+  // Names that don't all fit go in one column, so that the next one is always below the mark.
+  if all_fit {
+    for row in 0..grid.rows {
+      ui.row(() => {
+        for at in grid.positions(row, count) {
+          ui.column(
+            width: :fixed(grid.cell_width),
+            () => marked_name(catalog, front, at, at == mark, wraps),
+          )
         }
-
-        move_mark(step * names_passed)
-      }
+      })
     }
-
-    // Names that don't all fit go in one column, so that the next one is always below the mark.
-    if all_fit {
-      for row in 0..grid.rows {
-        ui.row(() => {
-          for at in grid.positions(row, count) {
-            ui.column(
-              width: :fixed(grid.cell_width),
-              () => marked_name(catalog, front, at, at == mark, wraps),
-            )
-          }
-        })
-      }
-    } else {
-      _ = ui.list(
-        front.id,
-        count,
-        mark,
-        takes_focus: false,
-        at => marked_name(catalog, front, at, at == mark, wraps),
-      )
-    }
-  })
+  } else {
+    _ = ui.list(
+      front.id,
+      count,
+      mark,
+      takes_focus: false,
+      at => marked_name(catalog, front, at, at == mark, wraps),
+    )
+  }
 }
 
 // Returns how many names beyond the mark fill all but one row, so that a page skips none unseen.
 // It's at least one. `step` is 1 for those below it, and -1 for those above.
-fn page_size(
-  catalog: Catalog,
-  front: Front,
-  mark: Size,
-  step: Int,
-  width: Size,
-  height: Size,
-) -> Int {
+fn page_size(catalog: Catalog, front: Front, mark: Size, step: Int, room: Room) -> Int {
   var count = 0, rows = 0
   while front.items.get(mark + step * (count + 1)) is some(item) {
-    rows += wrapped_rows(catalog.entries[item].name, max(width - 1, 0))
-    if rows >= height { break }
+    rows += room.wrapped_rows(catalog.entries[item].name)
+    if rows >= room.height { break }
     count += 1
   }
 
   max(count, 1)
 }
 
-// Returns how many rows a name takes after its bullet or mark, if the two have this width.
-fn wrapped_rows(name: Str, width: Size) -> Size {
-  tui.wrap([Run { text: name }], max(width - mark_width, 1)).size
-}
-
 fn marked_name(catalog: Catalog, front: Front, at: Size, is_marked: Bool, wraps: Bool) {
   bullet = Run { text: if is_marked { "►" } else if wraps { "•" } else { " " }, style: front.style }
-  ui.row(() => direction.bulleted(bullet, catalog.entries[front.items[at]].name, Style {
-    bold: is_marked,
-  }))
+  ui.row(() => direction.bulleted(bullet, front.name(at, catalog), Style { bold: is_marked }))
 }
 
 // A list that's alone on the screen needs only this, since it takes PgUp and PgDn by itself.
@@ -185,8 +194,9 @@ fn scroll_all(lists: [Text], rows: Int) {
   for list in lists { ui.scroll_by(list, rows) }
 }
 
-// Calls `inside` with the width and height that are left between the edges, after the left margin.
-fn drawer(front: Front, margin: Size, inside: fn(Size, Size)) {
+// Calls `inside` to fill the space between the edges. That includes the margin, since a
+// right-to-left name has to be drawn together with the space before it.
+fn drawer(front: Front, inside: fn(Room)) {
   ui.column(width: :fill, height: :fill, () => {
     plate = Run {
       text: " {front.label} ",
@@ -195,9 +205,9 @@ fn drawer(front: Front, margin: Size, inside: fn(Size, Size)) {
 
     edge("╭", plate, "╮", front.style)
     ui.row(height: :fill, () => {
-      side(1 + margin, front.style)
-      ui.with_size((width, height) => inside(width, height))
-      side(1, front.style)
+      side(front.style)
+      ui.with_size((columns, rows) => inside(Room.between_edges(columns, rows)))
+      side(front.style)
     })
 
     edge("╰", Run { text: "◖══════◗", style: front.style }, "╯", front.style)
@@ -215,51 +225,73 @@ fn edge(left: Str, middle: Run, right: Str, style: Style) {
   })
 }
 
-fn side(width: Size, style: Style) {
-  ui.canvas(width: :fixed(width), (edit frame) => {
+fn side(style: Style) {
+  ui.canvas(width: :fixed(edge_width), (edit frame) => {
     for row in 0..frame.rows { frame.put(0, row, "│", style) }
   })
 }
 
-fn names(catalog: Catalog, front: Front, width: Size, height: Size, shortener: Frozen<Shortener>?) {
-  // Each name comes after a space, which takes the first column. The last is left for a scrollbar.
-  room: Size = max(width - 2, 0)
-  grid = Grid.new(front.items.size, catalog.widest_name, room, height)
-  halves = Grid.in_two(front.items.size, room, height)
-  needs_one_column = catalog.widest_name >= halves.cell_width
+// How a drawer with no mark sets out its names.
+type Layout =
+  | whole(Grid)                         // each on one row, in as many columns as there's room for
+  | wrapped                             // in one column, each after a bullet
+  | shortened(Grid, Frozen<Shortener>)  // in two columns
+
+fn Layout.new(
+  catalog: Catalog,
+  items: [Size],
+  room: Room,
+  shortener: Frozen<Shortener>?,
+) -> Layout {
+  halves = Grid.in_two(items.size, room.width, room.height)
   if shortener is some(allowed)
-      and needs_one_column
-      and not fits_one_column(catalog, front.items, room, height) {
-    shortened_names(allowed, front, halves)
-    return
+      and catalog.widest_name > halves.name_width()
+      and not fits_one_column(catalog, items, room) {
+    return :shortened(halves, allowed)
   }
 
-  ui.scroll_list(front.id, grid.rows, takes_focus: false, row => {
-    shown = grid.positions(row, front.items.size).map(at => catalog.entries[front.items[at]].name)
-    if catalog.widest_name > room {
-      wrapped_name(shown.join(""), front.style)
-    } else {
-      cells = shown.map(name => unicode.pad_end(direction.after(" ", name), grid.cell_width))
-      ui.label(cells.join("").trim_end())
-    }
-  })
+  if catalog.widest_name > room.width { return :wrapped }
+  :whole(Grid.new(items.size, catalog.widest_name, room.width, room.height))
 }
 
 // Whether all these names can be seen whole, one below another, without scrolling.
-fn fits_one_column(catalog: Catalog, items: [Size], width: Size, height: Size) -> Bool {
-  if items.size > height { return false }
-  catalog.widest_name <= width
-    or items.sum(item => wrapped_rows(catalog.entries[item].name, width)) <= height
+fn fits_one_column(catalog: Catalog, items: [Size], room: Room) -> Bool {
+  if items.size > room.height { return false }
+  catalog.widest_name <= room.width
+    or items.sum(item => room.wrapped_rows(catalog.entries[item].name)) <= room.height
+}
+
+fn names(catalog: Catalog, front: Front, room: Room, shortener: Frozen<Shortener>?) {
+  match Layout.new(catalog, front.items, room, shortener) {
+    :whole(grid) => whole_names(catalog, front, grid)
+    :wrapped => wrapped_names(catalog, front)
+    :shortened(grid, allowed) => shortened_names(allowed, front, grid)
+  }
+}
+
+fn whole_names(catalog: Catalog, front: Front, grid: Grid) {
+  ui.scroll_list(front.id, grid.rows, takes_focus: false, row => {
+    cells = grid.positions(row, front.items.size).map(at => {
+      unicode.pad_end(direction.after(margin, front.name(at, catalog)), grid.cell_width)
+    })
+
+    ui.label(cells.join("").trim_end())
+  })
+}
+
+fn wrapped_names(catalog: Catalog, front: Front) {
+  ui.scroll_list(front.id, front.items.size, takes_focus: false, at => {
+    wrapped_name(front.name(at, catalog), front.style)
+  })
 }
 
 fn shortened_names(shortener: Shortener, front: Front, grid: Grid) {
-  width: Size = grid.cell_width - 1
   ui.scroll_list(front.id, grid.rows, takes_focus: false, row => ui.row(() => {
     for at in grid.positions(row, front.items.size) {
-      name = shortener.name_within(front.items[at], width)
+      name = shortener.name_within(front.items[at], grid.name_width())
       ui.column(width: :fixed(grid.cell_width), () => {
-        if tui.display_width(name) <= width {
-          ui.label(direction.after(" ", name))
+        if tui.display_width(name) <= grid.name_width() {
+          ui.label(direction.after(margin, name))
         } else {
           wrapped_name(name, front.style)
         }
@@ -271,7 +303,7 @@ fn shortened_names(shortener: Shortener, front: Front, grid: Grid) {
 // The bullet shows where the name begins.
 fn wrapped_name(name: Str, style: Style) {
   ui.row(() => {
-    ui.label(" ")
+    ui.label(margin)
     direction.bulleted(Run { text: "•", style }, name, Style {})
   })
 }
