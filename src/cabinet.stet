@@ -16,6 +16,10 @@ const mark_width = 2  // of a bullet or a mark, and the space after it
 // A narrower terminal never shortens names.
 const min_columns_to_shorten = 80
 
+// On that terminal, two drawers abreast have columns of just the width that shorten.stet counts on.
+const narrowest_room = Room.between_edges(min_columns_to_shorten / 2 - 2 * edge_width, 1)
+claim Grid.in_two(0, narrowest_room.width, 1).name_width() == shorten.narrowest_column
+
 // One drawer on the screen. It scrolls back to its top when its `id` changes.
 pub data Front { id: Text, label: Text, style: Style, items: List<Size> }
 

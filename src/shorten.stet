@@ -4,8 +4,9 @@ import unicode
 import ./catalog { Catalog }
 import ./name_keys { search_key }
 
-// A name of this width fits any column, so it's never shortened.
-const narrowest_column = 17
+// A name of this width fits any column, so it's never shortened. A claim in cabinet.stet ties this
+// to the drawers' sizes.
+pub const narrowest_column = 17
 
 // The most names with a … that one excerpt is compared with, so that a huge list is quick to draw.
 const max_compared = 1000
