@@ -4,6 +4,7 @@ import extra/term_ui as ui
 import extra/tui { Frame, Run, Style }
 import ./catalog { Catalog }
 import ./direction
+import ./scrolling
 import ./shorten { Shortener }
 
 // Across a drawer there's an edge, a margin, the room for names, a scrollbar and another edge.
@@ -100,14 +101,12 @@ fn Grid.positions(self, row: Size, count: Size) -> List<Int> {
 // Draws the drawers two abreast. They scroll together. With no `shortener`, every name is whole.
 pub fn show(catalog: Catalog, fronts: [Front], shortener: Frozen<Shortener>? = none) {
   lists = fronts.map(front => front.id)
-  scroll_with_arrows(lists)
+  scrolling.with_arrows(lists)
   ui.with_size((width, height) => {
     allowed = if width >= min_columns_to_shorten { shortener } else { none }
 
     // A page is a row less than the shortest drawer has between its two edges.
-    page = max(height / fronts.size.ceil_div(2) - 3, 1)
-    if ui.is_pressed(:page_down) { scroll_all(lists, page) }
-    if ui.is_pressed(:page_up) { scroll_all(lists, -page) }
+    scrolling.with_page_keys(lists, max(height / fronts.size.ceil_div(2) - 3, 1))
 
     for pair in fronts.chunks(2) {
       ui.row(height: :fill, () => {
@@ -135,7 +134,7 @@ fn marked_names(catalog: Catalog, front: Front, room: Room, mark: Size, move_mar
   grid = Grid.new(count, widest, room.width + scrollbar_width, room.height)
   all_fit = grid.reads_down and not wraps
 
-  _ = ui.visible_items(front.id)  // This keeps the scrollbar up to date, as below.
+  scrolling.track_scrollbar(front.id)
   for (arrow, page, step) in [(tui.Key.down, tui.Key.page_down, 1), (:up, :page_up, -1)] {
     if ui.is_pressed(arrow) { move_mark(step) }
     if ui.is_pressed(page) {
@@ -183,19 +182,6 @@ fn page_size(catalog: Catalog, front: Front, mark: Size, step: Int, room: Room) 
 fn marked_name(catalog: Catalog, front: Front, at: Size, is_marked: Bool, wraps: Bool) {
   bullet = Run { text: if is_marked { "►" } else if wraps { "•" } else { " " }, style: front.style }
   ui.row(() => direction.bulleted(bullet, front.name(at, catalog), Style { bold: is_marked }))
-}
-
-// A list that's alone on the screen needs only this, since it takes PgUp and PgDn by itself.
-pub fn scroll_with_arrows(lists: [Text]) {
-  // Asking this redraws a list when other items come into view, so that its scrollbar keeps up.
-  for list in lists { _ = ui.visible_items(list) }
-
-  if ui.is_pressed(:down) { scroll_all(lists, 1) }
-  if ui.is_pressed(:up) { scroll_all(lists, -1) }
-}
-
-fn scroll_all(lists: [Text], rows: Int) {
-  for list in lists { ui.scroll_by(list, rows) }
 }
 
 // Calls `inside` to fill the space between the edges. That includes the margin, since a

@@ -1,12 +1,12 @@
 // The end of a game: the guest's card, and then her lies.
 import extra/term_ui as ui
 import extra/tui { Run, Style }
-import ./cabinet
 import ./catalog { Catalog, Entry }
 import ./direction
 import ./drawers { Drawer }
 import ./game { Game, Round, is_untrue, lies_told }
 import ./look
+import ./scrolling
 
 const accusing = Style { color: :red, bold: true }
 const card_width = 50
@@ -21,7 +21,7 @@ fn centered(width: Size, height: ui.Length, children: fn()) {
 
 // The card by itself. It scrolls if it's too tall, since two names may differ only at their ends.
 pub fn whole_card(entry: Entry, item: Size) {
-  cabinet.scroll_with_arrows(["card"])
+  scrolling.with_arrows(["card"])
   centered(card_width, :fit, () => {
     ui.scroll("card", takes_focus: false, height: :fit, () => card(entry, item))
   })
@@ -70,7 +70,7 @@ fn ledger(catalog: Catalog, game: Game, item: Size) {
 
   lines = ledger_lines(catalog, game, item)
   width: Size = max(ledger_width, 2 + (lines.map(line => tui.row_width(line)).max() else 0))
-  cabinet.scroll_with_arrows(["ledger"])
+  scrolling.with_arrows(["ledger"])
   ui.with_size((columns, rows) => {
     // The summary stays put if that leaves room for any one line, beside a scrollbar. Otherwise it
     // scrolls with them.
@@ -80,13 +80,13 @@ fn ledger(catalog: Catalog, game: Game, item: Size) {
       ui.column(padding: (0, 1), () => ui.styled_text([summary], align: :center))
     }
 
-    scrolling = if is_roomy { lines } else { [[summary]] + lines }
+    scrolled = if is_roomy { lines } else { [[summary]] + lines }
     centered(width, :fill, () => {
       ui.scroll_list(
         "ledger",
-        scrolling.size,
+        scrolled.size,
         takes_focus: false,
-        at => ui.styled_text(scrolling[at]),
+        at => ui.styled_text(scrolled[at]),
       )
     })
   })
