@@ -158,6 +158,13 @@ pub fn App.open_picker(edit self) {
   if @is_showing_ending() { @picker = Picker.new(@catalog) }
 }
 
+// Goes back to the ending that the list covered.
+pub fn App.close_picker(edit self) {
+  claim identical(self, App { ..old self, picker: none })
+
+  @picker = none
+}
+
 // A slip of the finger needn't cost a lie, so long as the card hasn't been drawn. During a search,
 // she may only mean to correct that.
 pub fn App.can_take_back(self) -> Bool {
@@ -231,11 +238,6 @@ pub fn App.listing(self, deal: Deal, drawer: Drawer) -> List<Size> {
   @catalog.search(deal.contents(drawer), @search.query)
 }
 
-// If she may need the drawers' numbers to spell a name, they open drawers only after Enter.
-pub fn App.is_typing_digits(self) -> Bool {
-  @catalog.has_drawer_numbers and @search.mode is not :finished
-}
-
 // Takes a key in a round, as an answer or for the search. Returns false if it's neither.
 pub fn App.handle(edit self, event: Event) -> Bool {
   // Until she presses Enter, no character of a name touches the game, or acts as Enter.
@@ -245,7 +247,7 @@ pub fn App.handle(edit self, event: Event) -> Bool {
     identical(self, App { ..old self, search: @search }) and @search.mode is not :finished
   }
 
-  if not @is_typing_digits()
+  if not @search.takes_digits(@catalog)
       and event is :key(:char(key), :plain)
       and Drawer.of_key(key) is some(drawer) {
     @open(drawer)
@@ -262,6 +264,7 @@ pub type Step =
   | open(Drawer)
   | try_again
   | open_picker
+  | close_picker
   | take_back
   | start_over
   | reveal_more
@@ -273,6 +276,7 @@ fn App.after(take self, step: Step) -> App {
     :open(drawer) => @open(drawer)
     :try_again => @try_again()
     :open_picker => @open_picker()
+    :close_picker => @close_picker()
     :take_back => @take_back()
     :start_over => @start_over()
     :reveal_more => @reveal_more()

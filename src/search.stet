@@ -1,6 +1,7 @@
 // What the guest has typed to find her choice. It only narrows what's drawn.
 import unicode
 import extra/tui { Event }
+import ./catalog { Catalog }
 
 // A search is `finished` from when she presses Enter until she types again.
 pub type Mode = idle | typing | finished
@@ -10,6 +11,11 @@ pub type Search { pub readonly query: Text = "", pub readonly mode: Mode = :idle
 pub fn Search.new() -> Search { Search {} }
 
 pub fn Search.is_active(self) -> Bool { @mode is :typing or not @query.is_empty() }
+
+// If she may need the drawers' numbers to spell a name, they open drawers only after Enter.
+pub fn Search.takes_digits(self, catalog: Catalog) -> Bool {
+  catalog.has_drawer_numbers and @mode is not :finished
+}
 
 // Keeps the query, and leaves the next digit for opening a drawer.
 pub fn Search.finish(edit self) { @mode = :finished }

@@ -3,6 +3,7 @@ import extra/term_ui as ui
 import extra/tui { Run, Style }
 import ./app { App, Reveal }
 import ./cabinet { Front }
+import ./catalog { Catalog }
 import ./direction
 import ./drawers { Deal, Drawer }
 import ./eye
@@ -11,6 +12,9 @@ import ./game { Allowance, Game, RaisedAllowance }
 import ./look { Hint }
 import ./picker { Picker }
 import ./search { Search }
+
+const search_hint = Hint { key: "/", action: "search" }
+const scroll_hint = Hint { key: "↑↓", action: "scroll" }
 
 // This runs again after every key or timer, so the state changes only inside a handler.
 pub fn show(edit app: App) {
@@ -54,8 +58,8 @@ fn choosing(edit app: App) {
   hints = [
     Hint { key: "Enter", action: "I have one" },
     Hint { key: "Tab", action: "once or twice" },
-  ] + search_hints(app)
-  look.page("{app.catalog.entries.size.with_commas()} cards", hints, () => {
+  ] + search_hints(app.search, [search_hint, scroll_hint])
+  catalog_page(app.catalog, hints, () => {
     ui.column(padding: (1, 0), () => {
       ui.text("Choose one of these, and tell nobody.", style: look.strong)
       ui.text("I shall ask which drawer it is in, several times over.")
@@ -63,20 +67,28 @@ fn choosing(edit app: App) {
     })
 
     items = app.catalog.search(app.catalog.all_items(), app.search.query)
-    cabinet.show(app.catalog, [
-      Front {
-        id: "catalog {app.search.query}",
-        label: with_matches("Catalog", app.search, items.size),
-        style: look.brass,
-        items,
-      },
-    ])
-    search_line(app.search, prompt(app))
+    cabinet.show(app.catalog, [catalog_front("catalog", app.search, items)])
+    search_line(app.search, app.catalog)
   })
 
   if ui.is_pressed(:tab) { app.switch_allowance() }
   if ui.is_pressed(:enter) { app.begin() }
   ui.on_event(event => app.search.handle(event))
+}
+
+// A screen that lists the whole catalog.
+fn catalog_page(catalog: Catalog, hints: [Hint], body: fn()) {
+  look.page("{catalog.entries.size.with_commas()} cards", hints, () => body())
+}
+
+// The one drawer of such a screen. Each `screen` scrolls by itself.
+fn catalog_front(screen: Str, search: Search, take items: List<Size>) -> Front {
+  Front {
+    id: "{screen} {search.query}",
+    label: with_matches("Catalog", search, items.size),
+    style: look.brass,
+    items,
+  }
 }
 
 fn allowance_switch(allowance: Allowance) {
@@ -118,10 +130,7 @@ fn patter(game: Game) -> Str {
 
 fn asking(edit app: App, game: Game, deal: Deal) {
   round = game.rounds().size + 1
-  hints = digit_hints(app)
-    + search_hints(app)
-    + take_back_hints(app)
-    + [Hint { key: "^N", action: "new game" }]
+  hints = typing_hints(app) + take_back_hints(app) + [Hint { key: "^N", action: "new game" }]
   status = "Round {round} · you may lie {times(game.allowance)} in all"
   look.page(status, hints, is_news: game.retry_count() > 0, () => {
     ui.column(padding: (1, 0), () => {
@@ -142,23 +151,27 @@ fn asking(edit app: App, game: Game, deal: Deal) {
     })
 
     cabinet.show(app.catalog, fronts, app.shortener)
-    search_line(app.search, prompt(app))
+    search_line(app.search, app.catalog)
   })
 
   if ui.is_pressed(:enter) { app.search.finish() }
   ui.on_event(event => app.handle(event))
 }
 
-fn digit_hints(app: App) -> List<Hint> {
-  if not app.is_typing_digits() { return [Hint { key: "1-4", action: "open a drawer" }] }
-  [Hint { key: "Enter, then 1-4", action: "open" }, Hint { key: "0-9", action: "search" }]
+// How to open a drawer, and how to search.
+fn typing_hints(app: App) -> List<Hint> {
+  if app.search.takes_digits(app.catalog) {
+    [Hint { key: "Enter, then 1-4", action: "open" }, Hint { key: "0-9", action: "search" }]
+      + search_hints(app.search, [scroll_hint])
+  } else {
+    [Hint { key: "1-4", action: "open a drawer" }]
+      + search_hints(app.search, [search_hint, scroll_hint])
+  }
 }
 
-fn search_hints(app: App) -> List<Hint> {
-  if app.search.is_active() { return [Hint { key: "Esc", action: "show all" }] }
-  scroll = Hint { key: "↑↓", action: "scroll" }
-  if app.scene is :playing(_) and app.is_typing_digits() { return [scroll] }
-  [Hint { key: "/", action: "search" }, scroll]
+// During a search, the way out of it takes the place of the `usual` hints.
+fn search_hints(search: Search, take usual: List<Hint>) -> List<Hint> {
+  if search.is_active() { [Hint { key: "Esc", action: "show all" }] } else { usual }
 }
 
 fn take_back_hints(app: App) -> List<Hint> {
@@ -182,22 +195,27 @@ fn with_matches(label: Str, search: Search, count: Size) -> Text {
   "{label} · {count.with_noun("match", "matches")}"
 }
 
-fn search_line(search: Search, invitation: Str) {
+fn search_line(search: Search, catalog: Catalog) {
   if search.is_active() {
     cursor = if search.mode is :typing { "▏" } else { "" }
     ui.label(direction.after(" Search: ", "{search.query}{cursor}"))
   } else {
-    ui.label(" {invitation}", style: look.muted)
+    ui.label(" {prompt(search, catalog)}", style: look.muted)
   }
 }
 
-fn prompt(app: App) -> Str {
-  if app.is_typing_digits() {
+fn prompt(search: Search, catalog: Catalog) -> Str {
+  if search.takes_digits(catalog) {
     return "Type letters or digits to search. I promise not to look."
   }
 
-  if app.catalog.has_drawer_numbers { return "Now press the drawer's number." }
+  if catalog.has_drawer_numbers { return "Now press the drawer's number." }
   "Type a few letters to search. I promise not to look."
+}
+
+// A screen that comes after the last round.
+fn ending_page(game: Game, hints: [Hint], body: fn()) {
+  look.page("After {game.rounds().size} rounds", hints, () => body())
 }
 
 table next_step(revealed: Reveal) -> Str {
@@ -211,7 +229,7 @@ fn revealing(edit app: App, game: Game, item: Size) {
   hints = [Hint { key: "Enter", action: next_step(app.revealed) }]
     + dispute_hints(app, game)
     + take_back_hints(app)
-  look.page("After {game.rounds().size} rounds", hints, () => match app.revealed {
+  ending_page(game, hints, () => match app.revealed {
     :nothing_yet => look.middle(() => {
       eye.staring()
       ui.text("I have it.", style: look.brass, align: :center)
@@ -230,7 +248,7 @@ fn revealing(edit app: App, game: Game, item: Size) {
 fn stumped(edit app: App, game: Game) {
   hints =
     [Hint { key: "Enter", action: "play again" }] + dispute_hints(app, game) + take_back_hints(app)
-  look.page("After {game.rounds().size} rounds", hints, () => look.middle(() => {
+  ending_page(game, hints, () => look.middle(() => {
     eye.narrowed()
     ui.text("No card fits your answers.", style: look.brass, align: :center)
     ui.text("Whatever you chose, you lied more than {times(game.allowance)}.", align: :center)
@@ -241,56 +259,40 @@ fn stumped(edit app: App, game: Game) {
 
 // She picks her card from the catalog, and reads the ledger for it. The game is only read.
 fn showing_her_card(edit app: App, game: Game) {
-  invitation = Text(prompt(app))
   edit picker = app.picker else return
   if picker.shown is some(item) {
-    hints = [Hint { key: "Enter", action: "play again" }, Hint { key: "Esc", action: "back" }]
-    look.page("After {game.rounds().size} rounds", hints, () => {
-      ui.text("So you say it was", align: :center)
-      finale.card_and_ledger(picker.catalog, game, item)
-    })
-
+    her_ledger(picker.catalog, game, item)
     if ui.is_pressed(:escape) { picker.return_to_list() }
     if ui.is_pressed(:enter) { app.start_over() }
   } else {
-    picking(edit picker, invitation)
-    if not picker.search.is_active() and ui.is_pressed(:escape) {
-      app.picker = none
-      return
-    }
-
+    picking(edit picker)
+    if ui.is_pressed(:enter) { picker.show_marked() }
+    if not picker.search.is_active() and ui.is_pressed(:escape) { return app.close_picker() }
     ui.on_event(event => picker.handle(event))
   }
 }
 
-fn picking(edit picker: Picker, invitation: Str) {
-  look.page("{picker.catalog.entries.size.with_commas()} cards", picker_hints(picker), () => {
-    ui.label(" Show me yours, then.", style: look.strong)
-    front = Front {
-      id: "picker {picker.search.query}",
-      label: with_matches("Catalog", picker.search, picker.listed.size),
-      style: look.brass,
-      items: picker.listed.value,
-    }
-
-    cabinet.show_marked(
-      copy picker.catalog,
-      front,
-      picker.mark,
-      distance => picker.move_mark(distance),
-    )
-    search_line(picker.search, invitation)
+fn her_ledger(catalog: Catalog, game: Game, item: Size) {
+  hints = [Hint { key: "Enter", action: "play again" }, Hint { key: "Esc", action: "back" }]
+  ending_page(game, hints, () => {
+    ui.text("So you say it was", align: :center)
+    finale.card_and_ledger(catalog, game, item)
   })
-
-  if ui.is_pressed(:enter) { picker.show_marked() }
 }
 
-fn picker_hints(picker: Picker) -> List<Hint> {
-  var hints = List<Hint>()
-  if not picker.listed.is_empty() {
-    hints = [Hint { key: "Enter", action: "this one" }, Hint { key: "↑↓", action: "move" }]
-  }
+fn picking(edit picker: Picker) {
+  catalog = copy picker.catalog
+  hints = mark_hints(picker)
+    + search_hints(picker.search, [search_hint, Hint { key: "Esc", action: "back" }])
+  catalog_page(catalog, hints, () => {
+    ui.label(" Show me yours, then.", style: look.strong)
+    front = catalog_front("picker", picker.search, picker.listed.value)
+    cabinet.show_marked(catalog, front, picker.mark, distance => picker.move_mark(distance))
+    search_line(picker.search, catalog)
+  })
+}
 
-  if picker.search.is_active() { return hints + [Hint { key: "Esc", action: "show all" }] }
-  hints + [Hint { key: "/", action: "search" }, Hint { key: "Esc", action: "back" }]
+fn mark_hints(picker: Picker) -> List<Hint> {
+  if picker.listed.is_empty() { return [] }
+  [Hint { key: "Enter", action: "this one" }, Hint { key: "↑↓", action: "move" }]
 }
