@@ -1,123 +1,98 @@
-// A model of a terminal that reorders right-to-left text, as Unicode's UAX 9 says. It leaves out
-// the rules for brackets, for a number's separators and for an isolate inside another.
+// What the real main sends for right-to-left names, as a terminal that reorders them would show it.
+import sockets { FakeSignals }
+import system { FakeDisk, FakeEnv, FakeLog, FakeStdin, FakeStdout }
 import unicode
+import unix { FakeTerminal }
+import ./guest { Window, down, escape, page_down, right }
+import ./main
+import ./reordering_model { Direction, reordered, rows_drawn }
 
-const left_to_right_mark: Char = '\u{200e}'
-const end_of_isolate: Char = '\u{2069}'
+with Env = FakeEnv.new(),
+  Fs, Disk = FakeDisk.new(),
+  Log = FakeLog.new(),
+  Signals = FakeSignals.new(),
+  Stdin = FakeStdin { input: [], stays_open: true },
+  Stdout, Console = FakeStdout.new(),
+  Terminal = FakeTerminal.new()
 
-pub type Direction = left_to_right | right_to_left
-
-type Kind = letter(Direction) | digit | arabic_digit | neutral
-
-// A character, or a whole isolate that has been reordered by itself.
-data Unit { seen: Text, kind: Kind }
-
-fn kind_of(char: Char) -> Kind {
-  match char {
-    '0'..='9' => :digit
-    '\u{660}'..='\u{669}' => :arabic_digit
-    '\u{5d0}'..='\u{5ea}' | '\u{620}'..='\u{64a}' => :letter(:right_to_left)
-    _ if unicode.is_letter(char) => :letter(:left_to_right)
-    else => :neutral
-  }
+// The screens have no letter of these, and no space is among them, so that it's plain from a row
+// where each name is.
+table Piece   | text: Str {
+  hebrew      | "אבג"
+  arabic      | "قط"
+  greek       | "αβγ"
+  digits      | "98"
+  east_digits | "٩٨"
+  question    | "?"
+  long        | "שלום?λόγος?עולם"
+  direction   | "\u{200f}\u{202e}\u{2067}"
+  tags        | "\u{e003c}\u{e003d}\u{e003e}"
+  points      | "\u{5d1}\u{5b0}\u{5b1}\u{5b2}\u{5b3}\u{5b4}\u{5b5}\u{5b6}\u{5b7}\u{5b8}\u{5b9}\u{5bb}\u{5bc}\u{5bd}\u{5bf}\u{5c1}"
 }
 
-fn units_of(text: Str) -> List<Unit> {
-  var units = List<Unit>(), isolate: (Direction, Text)? = none
-  for char in "{text}{end_of_isolate}".chars {
-    if edit isolate is some((direction, inside)) {
-      if char != end_of_isolate {
-        inside.push_char(char)
-        continue
-      }
-
-      units.push(Unit { seen: reordered(inside, direction), kind: :neutral })
-      isolate = none
-    } else if char is '\u{2066}' | '\u{2067}' {
-      isolate = (if char == '\u{2066}' { :left_to_right } else { :right_to_left }, "")
-    } else if char == left_to_right_mark {
-      units.push(Unit { seen: "", kind: :letter(:left_to_right) })
-    } else if unicode.char_width(char) > 0 {
-      units.push(Unit { seen: "{char}", kind: kind_of(char) })
-    }
-  }
-
-  units
+// A search's cursor goes with its text, to where the next letter will appear.
+fn is_in_name(char: Char) -> Bool {
+  char is '…' | '▏' or Piece.all.any(piece => piece.text.chars.has(char))
 }
 
-fn directions_of_letters(units: [Unit]) -> List<Direction> {
-  units.filter_map(unit => if unit.kind is :letter(direction) { direction } else { none })
-}
-
-// Returns what's seen of the text, from left to right. If it isn't given a direction, it takes that
-// of its first letter.
-pub fn reordered(text: Str, given: Direction?) -> Text {
-  units = units_of(text)
-  base = given else directions_of_letters(units).first() else Direction.left_to_right
-
-  // A number counts as right-to-left, unless it's in our digits and follows left-to-right text.
-  sides: List<Direction?> = List.filled_by(units.size, at => match units[at].kind {
-    :letter(direction) => some(direction)
-    :digit => some(directions_of_letters(units[..at]).last() else base)
-    :arabic_digit => some(Direction.right_to_left)
-    :neutral => none
-  })
-
-  var leveled = List.filled_by(units.size, at => {
-    before = sides[..at + 1].last_where(side => side is not none) else some(base)
-    after = sides[at..].first_where(side => side is not none) else some(base)
-    side = if before == after { before } else { some(base) }
-    level = if side == :left_to_right {
-      if base is :left_to_right { 0 } else { 2 }
-    } else {
-      if units[at].kind is :digit | :arabic_digit { 2 } else { 1 }
-    }
-
-    (level, units[at].seen)
-  })
-
-  for lowest in [2, 1] {
-    leveled = leveled.chunks_by(((level, _)) => level >= lowest).list().flat_map(run => {
-      if run[0].0 >= lowest { run.reversed() } else { copy run }
+// Returns the row with each name reordered by itself, in its own cells.
+fn with_names_in_place(row: Str, direction: Direction) -> Text {
+  visible = row.char_list().filter(char => unicode.char_width(char) > 0)
+  visible.chunks_by(is_in_name)
+    .list()
+    .map(run => {
+      text = run.map(char => "{char}").join("")
+      if is_in_name(run[0]) { reordered(text, direction) } else { text }
     })
-  }
-
-  leveled.map(((_, seen)) => seen).join("")
+    .join("")
 }
 
-// Returns every row that the program's output puts on the terminal at some time, before reordering.
-// No character may be two columns wide.
-pub fn rows_drawn(output: Str, columns: Size, rows: Size) -> Set<Text> {
-  blank = List.filled(columns, Text(" "))
-  var drawn = Set<Text>(), cells = List.filled(rows, blank), row = 0, column = 0
-  for sequence in output.split_text("\x1b[").list()[1..] {
-    end = sequence.bytes.find_where(byte => byte.is_letter()) else panic("it has no command")
-    command = sequence[..end + 1]
-    if command.strip_suffix("H")?.cut(';') is some((down, some(across))) {
-      row = (down.to_int() else panic("it's a number")) - 1
-      column = (across.to_int() else panic("it's a number")) - 1
-    }
+// Searches, plays a game, denies its card, and shows another. Returns the rows of every screen.
+fn rows_of_an_evening(names: [Text], window: Window) -> Set<Text> {
+  run_as_written()
+  Env.arguments = ["list.txt"]
+  Fs.files["list.txt"] = copy names.join("\n").bytes
+  (Terminal.columns, Terminal.rows) = window.size()
 
-    if command == "2K" { cells[row] = blank }
-    if command == "K" { cells[row] = cells[row][..column] + blank[column..] }
-    if command == "?2026l" { drawn.extend(cells.map(line => line.join(""))) }
-    for char in sequence[end + 1..].chars {
-      if unicode.char_width(char) == 0 {
-        cells[row][column - 1].push_char(char)
-      } else {
-        cells[row][column] = "{char}"
-        column += 1
-      }
-    }
-  }
-
-  drawn
+  // The → is for a game in which no card fits, since Enter would leave that.
+  game = "1".repeat(12)
+  to_ending = [right, "\r", escape, escape]
+  keys = [page_down, names[0][..], escape, "\r", page_down, game[..]][..]
+    + to_ending
+    + ["\t", game[..]]
+    + to_ending
+    + [right, down, page_down, "\r", "\x11"]
+  for at, key in keys { Stdin.after(1s * (at + 1), key) }
+  expect main.main() == 0
+  rows_drawn(Stdout.out.utf8() else panic("it's text"), window.columns, window.rows)
 }
 
-// These answers are FriBidi's.
-test reordered {
-  "a אב │ גד 12?", :left_to_right             => "a 12 דג │ בא?"
-  "אב ab 12?", none                           => "?ab 12 בא"
-  "١٢ │ ٣٤", none                             => "٣٤ │ ١٢"
-  "│ \u{2067}אב?\u{2069} 12 \u{2067}גד", none => "│ ?בא 12 דג"
+test "reordering leaves each name in its place and in its own direction, on every screen" (
+  lists: [List<Piece>; 4],
+  direction: Direction,
+  window: Window,
+) {
+  first = if direction is :left_to_right { "α" } else { "א" }
+  names = List.filled_by(each(4, 60), at => {
+    rest = lists[at % 4].first_items(8).map(piece => piece.text).join("")
+    "{first}{"ג".repeat(at / 12)}{"β".repeat(at / 4 % 3)}{rest}"
+  })
+
+  rows = rows_of_an_evening(names + ["9", "99", "٩"], window)
+  expect rows.any(row => row.contains("►"))
+  for row in rows {
+    expected = with_names_in_place(row, direction)
+    expect reordered(row, :left_to_right) == expected and reordered(row, none) == expected
+  }
+}
+
+test "a list with no right-to-left text is drawn with no marks of direction" {
+  rows = rows_of_an_evening(["αβγ", "98?", "a\u{200f}b", "a{Piece.tags.text}"], Window {
+    columns: 80,
+    rows: 24,
+  })
+
+  expect not rows.any(
+    row => row.chars.any(char => char is '\u{200e}'..='\u{200f}' | '\u{2066}'..='\u{2069}')
+  )
 }
