@@ -27,11 +27,6 @@ pub type Rows = Int where 16 <= it <= 40
 
 pub fn Window.size(self) -> (Int, Int) { (@columns, @rows) }
 
-// The fewest rows that are promised to be enough for a terminal this wide.
-pub fn fewest_rows(columns: Int) -> Int {
-  if columns < 40 { 20 } else if columns < 80 { 14 } else { 11 }
-}
-
 pub fn numbers(count: Int) -> Catalog {
   host_list.parse(List.filled_by(count, at => "{at + 1}").join("\n"))
 }
@@ -139,6 +134,13 @@ pub fn Guest.scroll(edit self, key: Str, look: fn(Guest)) {
     @press(key)
     if @screen == before { return }
   }
+}
+
+// Scrolls until the screen stops, and returns those of `phrases` that never came into view.
+pub fn Guest.never_seen(edit self, key: Str, phrases: [Text]) -> List<Text> {
+  var screens = List<Text>()
+  @scroll(key, seen => screens.push(seen.prose()))
+  phrases.filter(phrase => not screens.any(screen => screen.contains(phrase)))
 }
 
 // Returns all the words that she sees in each drawer as she scrolls to the end, sorted.

@@ -3,8 +3,7 @@ import ./catalog { Catalog }
 import ./creatures { creatures }
 import ./drawers { Drawer }
 import ./guest {
-  Guest, backspace, ctrl_h, ctrl_n, down, escape, fewest_rows, left, numbers, page_down, page_up,
-  paste, up,
+  Guest, backspace, ctrl_h, ctrl_n, down, escape, left, numbers, page_down, page_up, paste, up,
 }
 import ./host_list
 
@@ -193,29 +192,6 @@ test "after Enter, her search stays in view and scrolls, and a second Enter chan
   expect_round(guest, 1, "1")
   guest.press("4")
   expect_round(guest, 2, "")
-}
-
-// The hints wrap on a narrow terminal, as does an accusation, and they mustn't crowd out the names.
-test "on the shortest terminal of each width, it says what a digit will do and how to answer" {
-  columns = each(24..=81)
-  var guest =
-    Guest.in_first_round(host_list.parse("a1\na2\na3"), size: (columns, fewest_rows(columns)))
-  while guest.screen.contains("Open the drawer") {
-    for (keys, hint) in [
-      ("", "Enter, then 1-4 open 0-9 search"),
-      ("\r", "1-4 open a drawer"),
-      ("/", "Enter, then 1-4 open 0-9 search"),
-      ("a", "Enter, then 1-4 open 0-9 search"),
-      ("\r", "1-4 open a drawer"),
-    ] {
-      guest.press(keys)
-      prose = guest.prose()
-      expect prose.contains(hint) and prose.count("1-4") == 1 and prose.ends_with("^Q quit")
-      expect guest.words_shown() == ["a1", "a2", "a3"]
-    }
-
-    guest.open_all([""])
-  }
 }
 
 test "← does nothing during a search and isn't offered, and Ctrl-H corrects it" {

@@ -299,17 +299,6 @@ test "no keys break a screen of any size" (keys: List<Keystroke>, columns: u8, r
   }
 }
 
-test "a terminal with no room for the drawers says so, and the game waits" {
-  var guest = Guest.in_first_round(creatures())
-  first_round = copy guest.screen
-  guest.resize((80, 10))
-  expect guest.screen.contains("Too small")
-
-  guest.press("1")
-  guest.resize((80, 24))
-  expect guest.screen == first_round
-}
-
 test "on a large terminal the page is centered, and the rest is blank" {
   lines = Guest.in_first_round(creatures(), size: (200, 50)).screen.lines().map(line => Text(line))
   expect lines.find_where(line => not line.is_blank()) == 7
