@@ -5,7 +5,8 @@ import ./host_list
 
 const drinks = ["ale", "cider", "cocoa", "gin", "mead", "milk", "port", "rum", "tea"]
 
-type Move =
+// Something that she does at the keyboard.
+type Action =
   | answer(Drawer)
   | answer_for(DrinkIndex)  // opens the drawer that holds this drink, if the list has it
   | digit(Drawer)           // presses its number, whatever that may do
@@ -151,15 +152,15 @@ fn Model.enter(edit self) {
   }
 }
 
-fn make_while_showing(move: Move, edit guest: Guest, edit model: Model) {
+fn act_while_showing(action: Action, edit guest: Guest, edit model: Model) {
   edit showing = model.showing else panic("she hasn't pressed →")
-  match move {
+  match action {
     :answer(drawer) | :digit(drawer) => {
       guest.press("{drawer.number}")
       showing.search_for("{showing.query}{drawer.number}", model.names)
     }
     :letter(drink) | :browse(drink) | :answer_for(drink) => {
-      typed = if move is :letter(_) { drinks[drink][..1] } else { drinks[drink] }
+      typed = if action is :letter(_) { drinks[drink][..1] } else { drinks[drink] }
       guest.press(typed)
       showing.search_for(showing.query + typed, model.names)
     }
@@ -200,16 +201,16 @@ fn make_while_showing(move: Move, edit guest: Guest, edit model: Model) {
   }
 }
 
-fn make(move: Move, edit guest: Guest, edit model: Model) {
-  if model.showing is not none { return make_while_showing(move, edit guest, edit model) }
-  match move {
+fn act(action: Action, edit guest: Guest, edit model: Model) {
+  if model.showing is not none { return act_while_showing(action, edit guest, edit model) }
+  match action {
     :answer(opened) => {
-      if model.is_asking() and model.has_digits { make(:enter, edit guest, edit model) }
-      make(:digit(opened), edit guest, edit model)
+      if model.is_asking() and model.has_digits { act(:enter, edit guest, edit model) }
+      act(:digit(opened), edit guest, edit model)
     }
     :answer_for(drink) => if model.is_asking() and drink < model.names.size {
-      make(:escape, edit guest, edit model)
-      make(:answer(Drawer.all[guest.find(model.names[drink]) - 1]), edit guest, edit model)
+      act(:escape, edit guest, edit model)
+      act(:answer(Drawer.all[guest.find(model.names[drink]) - 1]), edit guest, edit model)
     }
     :digit(opened) => {
       guest.press("{opened.number}")
@@ -271,7 +272,7 @@ fn make(move: Move, edit guest: Guest, edit model: Model) {
       model.leave_game()
     }
     :browse(drink) => {
-      make(:escape, edit guest, edit model)
+      act(:escape, edit guest, edit model)
       before = guest.drawers()
       guest.press("{drinks[drink]}{down}{escape}")
       expect guest.drawers() == before
@@ -348,46 +349,46 @@ fn begin_evening(count: DrinkCount, seed: Int) -> (Guest, Model) {
   (Guest.new(host_list.parse(names.join("\n")), seed, (80, 36)), Model { names, has_digits })
 }
 
-fn play_evening(count: DrinkCount, moves: [Move], seed: Int) {
+fn play_evening(count: DrinkCount, actions: [Action], seed: Int) {
   var (guest, model) = begin_evening(count, seed)
-  play(moves, edit guest, edit model)
+  play(actions, edit guest, edit model)
 }
 
-fn play(moves: [Move], edit guest: Guest, edit model: Model) {
-  for move in moves {
-    make(move, edit guest, edit model)
+fn play(actions: [Action], edit guest: Guest, edit model: Model) {
+  for action in actions {
+    act(action, edit guest, edit model)
     expect_agreement(guest, model)
   }
 }
 
-test "any evening goes as the model says" (count: DrinkCount, moves: List<Move>, seed: Int) {
-  play_evening(count, [Move.enter] + moves, seed)
+test "any evening goes as the model says" (count: DrinkCount, actions: List<Action>, seed: Int) {
+  play_evening(count, [Action.enter] + actions, seed)
 }
 
-// Moves at random seldom finish a game, so here most of them are answers.
-test "so does one in which games are played out" (
+// Actions at random seldom finish a game, so here most of them are answers.
+test "an evening in which games are played out goes as the model says" (
   count: DrinkCount,
   is_harder: Bool,
   answers: [Drawer; 8],
-  after: [Move; 3],
+  after: [Action; 3],
   seed: Int,
 ) {
-  start: List<Move> = if is_harder { [:tab, :enter] } else { [:enter] }
-  game = answers.map(drawer => Move.answer(drawer))
-  ending = List.filled(4, Move.enter)
+  start: List<Action> = if is_harder { [:tab, :enter] } else { [:enter] }
+  game = answers.map(drawer => Action.answer(drawer))
+  ending = List.filled(4, Action.enter)
   play_evening(count, start + game + after + game + ending + game + ending, seed)
 }
 
-// What she does about one ending. The strays are any moves at all.
+// What she does about one ending. The strays are any actions at all.
 data Argument {
   answers: [Drawer; 8],
   reads_ledger: Bool,
   shown: DrinkIndex,
-  strays_in_list: [Move; 2],
-  strays_after_tab: [Move; 2],
+  strays_in_list: [Action; 2],
+  strays_after_tab: [Action; 2],
 }
 
-test "so does one in which she argues with each ending" (
+test "an evening in which she argues with each ending goes as the model says" (
   count: DrinkCount,
   is_harder: Bool,
   arguments: [Argument; 3],
@@ -396,32 +397,32 @@ test "so does one in which she argues with each ending" (
   var (guest, model) = begin_evening(count, seed)
   play(if is_harder { [:tab, :enter] } else { [:enter] }, edit guest, edit model)
   for argument in arguments {
-    play(argument.answers.map(drawer => Move.answer(drawer)), edit guest, edit model)
+    play(argument.answers.map(drawer => Action.answer(drawer)), edit guest, edit model)
     if model.possible().size == 1 {
-      play(List.filled(1 + Int(argument.reads_ledger), Move.enter), edit guest, edit model)
+      play(List.filled(1 + Int(argument.reads_ledger), Action.enter), edit guest, edit model)
     }
 
-    pick = List.filled(argument.shown, Move.arrow(true)) + [Move.enter, Move.escape]
-    play([Move.show_mine] + pick + argument.strays_in_list, edit guest, edit model)
+    pick = List.filled(argument.shown, Action.arrow(true)) + [Action.enter, Action.escape]
+    play([Action.show_mine] + pick + argument.strays_in_list, edit guest, edit model)
     while model.showing is not none { play([:escape], edit guest, edit model) }
-    play([Move.tab, Move.back, Move.tab] + argument.strays_after_tab, edit guest, edit model)
+    play([Action.tab, Action.back, Action.tab] + argument.strays_after_tab, edit guest, edit model)
   }
 }
 
 test "a search may be longer than the screen" {
-  play_evening(2, [Move.enter] + List.filled(each(70..=72), Move.letter(0)) + [Move.enter], 0)
+  play_evening(2, [Action.enter] + List.filled(each(70..=72), Action.letter(0)) + [Action.enter], 0)
 }
 
 test "the answer that stumped it can be taken back" (seed: Int) {
   var model = Model { names: ["ale", "cider"] }
   var guest = Guest.new(host_list.parse("ale\ncider"), seed)
-  make(:enter, edit guest, edit model)
+  act(:enter, edit guest, edit model)
   while guest.empty_drawer() is some(empty) {
-    make(:answer(Drawer.all[empty - 1]), edit guest, edit model)
+    act(:answer(Drawer.all[empty - 1]), edit guest, edit model)
   }
 
   expect guest.screen.contains("No card fits")
-  make(:back, edit guest, edit model)
+  act(:back, edit guest, edit model)
   expect_agreement(guest, model)
   expect guest.screen.contains("Round 2 ·")
 }

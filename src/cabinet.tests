@@ -48,13 +48,13 @@ test "every entry of a list that wraps can be seen, in just one drawer" {
   expect_all_within_reach(catalog, Window { columns: each(79, 80), rows: 24 }, forward, back)
 }
 
-test "so can an entry that's taller than its drawer" {
+test "an entry that's taller than its drawer can be seen by scrolling" {
   (forward, back) = each((down, up), (page_down, page_up))
   catalog = distinct_words(6, [16, 1])
   expect_all_within_reach(catalog, Window { columns: 40, rows: 16 }, forward, back)
 }
 
-test "so can the entries of any list, on any terminal" (
+test "the entries of any list can be seen by scrolling, on any terminal" (
   count: EntryCount,
   lengths: [WordCount; 3],
   window: Window,

@@ -82,7 +82,7 @@ test "a character that isn't drawn makes no new entry" {
   expect names("fig\ntea\n{ghost}") == ["fig", "tea"]
 }
 
-test "nor does a tag that's no part of a flag" {
+test "a tag that's no part of a flag makes no new entry" {
   expect names("Tea\nTea\u{200b}\nTea\u{e0067}\nCocoa") == ["Cocoa", "Tea"]
 }
 

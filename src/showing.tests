@@ -149,7 +149,7 @@ test "showing a card changes nothing that follows" (pick: u8, answers: [u8; 4], 
   }
 }
 
-type Motion = line_down | line_up | next_page | last_page | home | end
+type Motion = line_down | line_up | next_page | previous_page | home | end
 
 test "the mark moves by an entry or a page, stops at the ends and stays in view" (
   motions: List<Motion>,
@@ -163,7 +163,7 @@ test "the mark moves by an entry or a page, stops at the ends and stays in view"
       :line_down => (down, 1)
       :line_up => (up, -1)
       :next_page => (page_down, in_view - 1)
-      :last_page => (page_up, 1 - in_view)
+      :previous_page => (page_up, 1 - in_view)
       :home => ("\x1b[H", 0)
       :end => ("\x1b[F", 0)
     }

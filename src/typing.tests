@@ -164,7 +164,7 @@ test "a numeral counts as its plain digits, in a search, in the order and as a k
   }
 }
 
-test "so does a digit that's part of a sign" {
+test "a sign with a digit in it is found by its plain spelling, which gives no answer" {
   (name, typed) = each(("90 ㎡", "90 m2"), ("⑶ Tea", "(3) tea"), ("⒉ Tea", "2. tea"))
   var guest = Guest.in_first_round(host_list.parse("{name}\nCocoa"))
   guest.press(typed)

@@ -58,7 +58,7 @@ test "the ledger says which drawer she opened, and which she should have" {
   expect guest.screen.contains("Yeti") and guest.screen.contains("You never lied.")
 }
 
-test "it says so when nothing fits" {
+test "when no card fits, the Catalog says so, and Enter starts over" {
   var guest = Guest.in_first_round(host_list.parse("tea\ncoffee"))
   guest.open_all(["", ""])
   expect guest.screen.contains("you lied more than once")
@@ -117,7 +117,7 @@ test "scrolling reaches every entry of a long list, in just one drawer" {
     == List.filled_by(601, at => "{at + 1}").sorted()
 }
 
-test "long names aren't cut short" {
+test "long names can be read to their ends if their drawers have room" {
   start = "The Curious Incident of the Dog in the"
   var guest = Guest.in_first_round(host_list.parse("{start} Morning\n{start} Evening"))
   expect guest.find("Morning") != guest.find("Evening")
@@ -164,7 +164,7 @@ test "a search after scrolling starts from the top" {
   expect guest.drawers()[0][..3] == ["1", "10", "11"]
 }
 
-test "so does each drawer, after a search or an answer" {
+test "each drawer goes back to its top after a search or an answer" {
   keys = each("/1", "1", "\r1")
   var scrolled = Guest.new(numbers(2000)), still = Guest.new(numbers(2000))
   for key in ["\r", page_down, keys] { scrolled.press(key) }
