@@ -50,7 +50,7 @@ None.
 - A match that's taller than its drawer is shortened like any other, even if it's the only one.
 - A right-to-left name starts at the left of its column, like any other, and each row of one that
   wraps has the whole name's direction. The card, a denial and the search keep its direction too.
-- The drawers scroll together. A page is one row less than the shortest of them shows.
+- The keys scroll all the drawers together. A page is one row less than the shortest of them shows.
 - A drawn card that's taller than the screen scrolls. Above a ledger, a card is cut short at half
   the page.
 - A terminal has to be at least 80 by 11, 40 by 14 or 24 by 20. A smaller one says so, and the game

@@ -98,7 +98,8 @@ fn Grid.positions(self, row: Size, count: Size) -> List<Int> {
   cells.filter(position => position < count)
 }
 
-// Draws the drawers two abreast. They scroll together. With no `shortener`, every name is whole.
+// Draws the drawers two abreast. The keys scroll them together. With no `shortener`, every name is
+// whole.
 pub fn show(catalog: Catalog, fronts: [Front], shortener: Frozen<Shortener>? = none) {
   lists = fronts.map(front => front.id)
   scrolling.with_arrows(lists)

@@ -8,7 +8,8 @@ import ./name_keys { search_key }
 // to the drawers' sizes.
 pub const narrowest_column = 17
 
-// The most names with a … that one excerpt is compared with, so that a huge list is quick to draw.
+// The most names with a … that one excerpt is compared with, to save time on a huge list. The
+// others have no limit, though that can be slow, since one would change how titles read.
 const max_compared = 1000
 
 // What's left of a shortened name. Only the start is always there.

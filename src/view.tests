@@ -58,6 +58,14 @@ test "the ledger says which drawer she opened, and which she should have" {
   expect guest.screen.contains("Yeti") and guest.screen.contains("You never lied.")
 }
 
+test "the example in README.md goes as it says" (seed: Int) {
+  var guest = Guest.in_first_round(host_list.parse("Tea\nCoffee\nCocoa\nLemonade\nCider\n"), seed)
+  _ = guest.answer_all("Cocoa", lies_in([1]))
+  guest.press("\r\r")
+  expect guest.screen.contains("╭ No. 2 ─") and guest.card() == "Cocoa"
+  expect guest.ledger()[..3] == ["You lied in round 1.", "Round 1 A lie!", "Round 2"]
+}
+
 test "when no card fits, the Catalog says so, and Enter starts over" {
   var guest = Guest.in_first_round(host_list.parse("tea\ncoffee"))
   guest.open_all(["", ""])
