@@ -16,16 +16,18 @@ fn expect_round(guest: Guest, round: Int, query: Str) {
 }
 
 test "a number is found by typing it, and its drawer is opened after Enter" {
-  var guest = Guest.in_first_round(numbers(1000)), round = 1
-  while not guest.screen.contains("I have it.") {
-    expect_round(guest, round, "")
-    guest.press("314")
-    expect_round(guest, round, "314")
-    expect guest.screen.count("· 1 match ") == 1 and guest.screen.count("· 0 matches") == 3
-    guest.press("\r{guest.find("314")}")
-    round += 1
-  }
+  var guest = Guest.in_first_round(numbers(1000))
+  _ = guest.play(:honest, (edit asked, round) => {
+    expect_round(asked, round, "")
+    asked.press("314")
+    expect_round(asked, round, "314")
+    expect asked.screen.count("· 1 match ") == 1 and asked.screen.count("· 0 matches") == 3
+    drawer = asked.find("314")
+    asked.press("\r")
+    drawer
+  })
 
+  expect guest.screen.contains("I have it.")
   guest.press("\r\r")
   expect guest.screen.contains(" 314 ") and guest.screen.contains("You never lied.")
 }
